@@ -1,0 +1,31 @@
+// The command line, the input and the output. The other modules only compute.
+import cli
+import io
+import system
+import ./night_file
+import ./report { report }
+
+// Works out the chance that a hotel has to turn guests away on one night.
+//
+// FILE, or else standard input, lists the grades from the lowest to the best, and the bookings:
+//
+//     grade NAME ROOMS
+//     booking SIZE GRADE CHANCE [xTIMES]
+data Options { file: cli.FileOrDash? }
+
+Options is cli.Cli { file as "FILE" }
+
+fn stop(exit_code: u8, message: Str) -> u8 {
+  io.report(exit_code, "overbook: {system.unquoted_line(message)}")
+}
+
+fn main() -> u8 {
+  options = cli.read<Options>("overbook") catch e { return cli.report(e) }
+  input = io.reader_or_stdin(options.file?.path()).read_all() catch e { return stop(2, "{e}") }
+  night = night_file.parse(input) catch invalid { return stop(1, invalid.message()) }
+  io.with_stdout(print => print(report(night))) catch e {
+    return stop(3, "the output is incomplete: {e}")
+  }
+
+  0
+}

@@ -1,0 +1,13 @@
+#!/bin/sh
+# Tests the output and exit codes of the built program, $PROGRAM. It runs in an empty folder.
+set -eu
+
+printf 'grade standard 2\nbooking 1 standard 50%% x3\n' > night
+"$PROGRAM" night > out
+grep -q '^standard  *2  *3' out
+
+code=0
+echo 'grade standard two' | "$PROGRAM" > out 2> err || code=$?
+test "$code" = 1
+test ! -s out
+grep -q '^overbook: line 1: ' err
