@@ -19,6 +19,8 @@ test "a night is read from a file or from standard input" with scenarios {
     standard      2       3
     suite         1       1
 
+    If everyone arrives: 4 rooms demanded, 3 filled, 1 refused
+
     """
   with_tool(() => {
     expect run_command("inn") == CommandResult { stdout }

@@ -16,3 +16,13 @@ pub data Grade { name: Text, rooms: Rooms, bookings: List<Booking> = [] }
 pub data Night { grades: List<Grade> }
 
 pub fn Grade.rooms_booked(self) -> Int { @bookings.sum(booking => booking.size) }
+
+// Guests are placed from the lowest grade up. A grade's parties join those who are waiting, and
+// then its rooms take as many as they can. Whoever still waits after the last step is refused.
+pub type Step = party(Booking) | rooms(Rooms)
+
+pub fn Grade.steps(self) -> List<Step> {
+  @bookings.map(booking => Step.party(booking)) + [Step.rooms(@rooms)]
+}
+
+pub fn Night.steps(self) -> List<Step> { @grades.flat_map(grade => grade.steps()) }
