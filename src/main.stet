@@ -3,7 +3,7 @@ import cli
 import io
 import system
 import ./night_file
-import ./report { report }
+import ./report { Compensation, report }
 
 // Works out the chance that a hotel has to turn guests away on one night.
 //
@@ -11,9 +11,12 @@ import ./report { report }
 //
 //     grade NAME ROOMS
 //     booking SIZE GRADE CHANCE [xTIMES]
-data Options { file: cli.FileOrDash? }
+data Options {
+  file: cli.FileOrDash?,
+  compensation: Compensation,  // what the hotel pays for each room that it refuses
+}
 
-Options is cli.Cli { file as "FILE" }
+Options is cli.Cli { file as "FILE", compensation as "--compensation AMOUNT" }
 
 fn stop(exit_code: u8, message: Str) -> u8 {
   io.report(exit_code, "overbook: {system.unquoted_line(message)}")
@@ -23,9 +26,8 @@ fn main() -> u8 {
   options = cli.read<Options>("overbook") catch e { return cli.report(e) }
   input = io.reader_or_stdin(options.file?.path()).read_all() catch e { return stop(2, "{e}") }
   night = night_file.parse(input) catch invalid { return stop(1, invalid.message()) }
-  io.with_stdout(print => print(report(night))) catch e {
-    return stop(3, "the output is incomplete: {e}")
-  }
+  text = report(night, options.compensation)
+  io.with_stdout(print => print(text)) catch e { return stop(3, "the output is incomplete: {e}") }
 
   0
 }

@@ -1,14 +1,39 @@
 // Words the answers for the desk.
 import unicode
+import ./fraction { Fraction }
 import ./night { Night }
+import ./odds { odds_of }
 import ./outcome
 
-pub fn report(night: Night) -> Text { "{grade_table(night)}\n{worst_case(night)}\n" }
+const places = 4
+
+pub type Money = Decimal(2)
+pub type Compensation = Money where it >= 0
+
+pub fn report(night: Night, compensation: Compensation) -> Text {
+  odds = odds_of(night)
+  owed = odds.rooms_refused.times(compensation.units, 100)
+  """
+    Chance of turning anyone away: {percent(odds.risk)}
+    Expected rooms refused: {odds.rooms_refused.decimal(places, :half_up)}
+    Expected compensation: {owed.decimal(2, :half_up)}
+    If everyone arrives: {worst_case(night)}
+
+    {grade_table(night)}
+    """
+}
+
+// A risk is rounded up, so that it never looks smaller than it is.
+fn percent(risk: Fraction) -> Text {
+  hundredths = risk.times(100)
+  shown = hundredths.decimal(places, :ceiling).without_trailing_zeros()
+  if hundredths.fits_in(places) { "{shown}%" } else { "{shown}% (rounded up)" }
+}
 
 fn worst_case(night: Night) -> Text {
   tally = outcome.place(night.steps())
   demanded = tally.demanded.with_noun("room", "rooms")
-  "If everyone arrives: {demanded} demanded, {tally.filled} filled, {tally.refused} refused"
+  "{demanded} demanded, {tally.filled} filled, {tally.refused} refused"
 }
 
 fn grade_table(night: Night) -> Text {

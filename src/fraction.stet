@@ -1,0 +1,32 @@
+// Exact fractions that aren't negative, and their decimal digits.
+import big { Integer }
+
+pub data Fraction { numerator: Integer, denominator: Integer }
+  where numerator.sign() >= 0, denominator.sign() > 0
+
+pub fn Fraction.times(self, numerator: Int, denominator: Int = 1) -> Fraction {
+  require numerator >= 0, denominator > 0
+
+  Fraction {
+    numerator: @numerator.mul_int(numerator),
+    denominator: @denominator.mul_int(denominator),
+  }
+}
+
+// Returns the fraction as a whole number of units of 10^-places.
+fn Fraction.units(self, places: Size, rounding: Round) -> Integer {
+  scaled = @numerator.mul(Integer.from_int(10).pow(places))
+  scaled.div_rounded(@denominator, rounding) else panic("a denominator isn't 0")
+}
+
+pub fn Fraction.fits_in(self, places: Size) -> Bool {
+  @units(places, :floor) == @units(places, :ceiling)
+}
+
+pub fn Fraction.decimal(self, places: Size, rounding: Round) -> Text {
+  require places > 0
+
+  digits = @units(places, rounding).decimal().pad_start(places + 1, '0')
+  point = digits.size - places
+  "{digits[..point]}.{digits[point..]}"
+}

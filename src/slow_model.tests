@@ -1,0 +1,58 @@
+// A slow model of SPEC.md. It visits every outcome and hands out the rooms one at a time, the best
+// grade's guests first, so it shares neither its method nor any code with the program.
+
+pub type Small = Int where 0 <= it <= 3
+
+// A party's chance of showing up is in quarters.
+pub type Quarters = Int where 0 <= it <= 4
+pub data Party { size: Int where 1 <= it <= 3, grade: Int where 0 <= it <= 2, quarters: Quarters }
+pub type Parties = List<Party> where it.size <= 6
+pub data Hotel { rooms: [Small; 3], parties: Parties }
+
+pub fn Hotel.file(self) -> Text {
+  var file = ""
+  for grade, rooms in @rooms { file.add("grade g{grade} {rooms}\n") }
+  for party in @parties {
+    file.add("booking {party.size} g{party.grade} {party.quarters * 25}%\n")
+  }
+
+  file
+}
+
+// `demand` has the rooms that each grade's guests need.
+pub fn rooms_refused(rooms: [Small; 3], demand: [Int; 3]) -> Int {
+  var free = rooms.map(count => Int(count)), refused = 0
+  for grade in reverse 0..3 {
+    for _ in 0..demand[grade] {
+      if free[grade..].find_where(count => count > 0) is some(above) {
+        free[grade + above] -= 1
+      } else {
+        refused += 1
+      }
+    }
+  }
+
+  refused
+}
+
+pub data Outcome { demand: [Int; 3], ways: Int }
+
+pub fn Hotel.outcomes(self) -> List<Outcome> {
+  List.filled_by(1 << @parties.size, arrivals => {
+    var outcome = Outcome { demand: [0; 3], ways: 1 }
+    for index, party in @parties {
+      arrives = ((arrivals >> index) & 1) == 1
+      if arrives { outcome.demand[party.grade] += party.size }
+      outcome.ways *= if arrives { party.quarters } else { 4 - party.quarters }
+    }
+
+    outcome
+  })
+}
+
+pub fn Hotel.all_ways(self) -> Int { @outcomes().sum(outcome => outcome.ways) }
+
+// Adds up a score of the rooms refused, over all the ways.
+pub fn Hotel.total(self, score: fn(Int) -> Int) -> Int {
+  @outcomes().sum(outcome => outcome.ways * score(rooms_refused(@rooms, outcome.demand)))
+}
