@@ -1,4 +1,5 @@
 // A chance, as the desk writes it and as the arithmetic uses it.
+import big { Integer }
 
 type Percent = Decimal(4)
 
@@ -13,6 +14,11 @@ pub data Chance { yes: Ways, no: Ways } where yes + no > 0
 pub const certain = Chance { yes: 1, no: 0 }
 
 pub fn Chance.ways(self) -> Int { @yes + @no }
+
+// Compares this chance with `part` out of `whole`.
+pub fn Chance.is_at_least(self, part: Integer, whole: Integer) -> Bool {
+  part.mul_int(@ways()).compare(whole.mul_int(@yes)) <= 0
+}
 
 pub Chance is Shown, FromText {
   misfit = "must be from 0% to 100%, with a % sign and at most 4 decimal places"

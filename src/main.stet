@@ -2,6 +2,8 @@
 import cli
 import io
 import system
+import ./chance
+import ./headroom { Limit, NewChance, Policy }
 import ./night_file
 import ./report { Compensation, report }
 
@@ -14,9 +16,16 @@ import ./report { Compensation, report }
 data Options {
   file: cli.FileOrDash?,
   compensation: Compensation,  // what the hotel pays for each room that it refuses
+  limit: Limit,  // the highest chance of turning anyone away that the desk accepts, such as 5%
+  new_chance: NewChance = chance.certain,  // the chance that an extra booking shows up
 }
 
-Options is cli.Cli { file as "FILE", compensation as "--compensation AMOUNT" }
+Options is cli.Cli {
+  file as "FILE",
+  compensation as "--compensation AMOUNT",
+  limit as "--limit CHANCE",
+  new_chance as "--new-chance CHANCE"
+}
 
 fn stop(exit_code: u8, message: Str) -> u8 {
   io.report(exit_code, "overbook: {system.unquoted_line(message)}")
@@ -26,7 +35,8 @@ fn main() -> u8 {
   options = cli.read<Options>("overbook") catch e { return cli.report(e) }
   input = io.reader_or_stdin(options.file?.path()).read_all() catch e { return stop(2, "{e}") }
   night = night_file.parse(input) catch invalid { return stop(1, invalid.message()) }
-  text = report(night, options.compensation)
+  policy = Policy { limit: options.limit, new_chance: options.new_chance }
+  text = report(night, options.compensation, policy)
   io.with_stdout(print => print(text)) catch e { return stop(3, "the output is incomplete: {e}") }
 
   0

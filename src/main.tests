@@ -9,7 +9,7 @@ const inn = """
   booking 1 suite 90%
   """
 
-const terms = "--compensation 150.50"
+const terms = "--compensation 150.50 --limit 40% --new-chance 5%"
 
 fn with_tool(scene: fn()) {
   scenarios.run(main, autostart: false, files: [("inn", inn)], scene)
@@ -17,14 +17,17 @@ fn with_tool(scene: fn()) {
 
 test "a night is read from a file or from standard input" with scenarios {
   stdout = """
-    Chance of turning anyone away: 36%
+    Chance of turning anyone away: 36%, within the limit of 40%
     Expected rooms refused: 0.3600
     Expected compensation: 54.18
     If everyone arrives: 4 rooms demanded, 3 filled, 1 refused
 
-    Grade     Rooms  Booked
-    standard      2       3
-    suite         1       1
+    Grade     Rooms  Rooms booked  Extra bookings
+    standard      2             3               5
+    suite         1             1               1
+
+    Each extra booking is for one room, and shows up with a chance of 5%.
+    A grade's number holds only if no other grade takes any.
 
     """
   with_tool(() => {
@@ -48,17 +51,33 @@ test "bad input gets a message and no report" with scenarios {
 test "a tiny risk isn't shown as none, and a near certainty says that it's rounded" with scenarios {
   with_tool(() => {
     tiny = run_command(terms, input: "grade a 9\nbooking 1 a 1% x10")
-    expect tiny.stdout.contains("away: 0.0001% (rounded up)\n")
+    expect tiny.stdout.contains("away: 0.0001% (rounded up), within ")
     huge = run_command(terms, input: "grade a 0\nbooking 1 a 99% x10")
-    expect huge.stdout.contains("away: 100% (rounded up)\n")
-    expect run_command(terms, input: "grade a 0").stdout.contains("away: 0%\n")
+    expect huge.stdout.contains("away: 100% (rounded up), OVER ")
+    expect run_command(terms, input: "grade a 0").stdout.contains("away: 0%, within ")
   })
 }
 
 test "compensation must be given, in whole cents, and can't be negative" with scenarios {
   with_tool(() => {
-    refused = run_command(each("inn", "inn --compensation=-1", "inn --compensation 0.001"))
+    refused = run_command("inn --limit 5% {each("", "--compensation=-1", "--compensation 0.001")}")
     expect refused.exit_code == 2 and refused.stdout == ""
     expect refused.stderr.contains("--compensation")
+  })
+}
+
+test "extra bookings are taken to be certain unless the desk says otherwise" with scenarios {
+  with_tool(() => {
+    stdout = run_command("--compensation 1 --limit 99%", input: "grade a 7").stdout
+    expect stdout.contains("  7\n\n") and stdout.contains("a chance of 100%.")
+  })
+}
+
+test "terms that would allow endless bookings are refused" with scenarios {
+  with_tool(() => {
+    no_limit = run_command("inn --compensation 1 --limit 100%")
+    expect no_limit.exit_code == 2 and no_limit.stderr.contains("must be below 100%")
+    no_chance = run_command("inn --compensation 1 --limit 5% --new-chance 0%")
+    expect no_chance.exit_code == 2 and no_chance.stderr.contains("must be above 0%")
   })
 }

@@ -1,6 +1,7 @@
 // Words the answers for the desk.
 import unicode
 import ./fraction { Fraction }
+import ./headroom { Policy, extra_bookings }
 import ./night { Night }
 import ./odds { odds_of }
 import ./outcome
@@ -10,16 +11,21 @@ const places = 4
 pub type Money = Decimal(2)
 pub type Compensation = Money where it >= 0
 
-pub fn report(night: Night, compensation: Compensation) -> Text {
+pub fn report(night: Night, compensation: Compensation, policy: Policy) -> Text {
   odds = odds_of(night)
+  is_within_limit = policy.limit.is_at_least(odds.risk.numerator, odds.risk.denominator)
+  verdict = if is_within_limit { "within" } else { "OVER" }
   owed = odds.rooms_refused.times(compensation.units, 100)
   """
-    Chance of turning anyone away: {percent(odds.risk)}
+    Chance of turning anyone away: {percent(odds.risk)}, {verdict} the limit of {policy.limit}
     Expected rooms refused: {odds.rooms_refused.decimal(places, :half_up)}
     Expected compensation: {owed.decimal(2, :half_up)}
     If everyone arrives: {worst_case(night)}
 
-    {grade_table(night)}
+    {grade_table(night, extra_bookings(night, policy))}
+    Each extra booking is for one room, and shows up with a chance of {policy.new_chance}.
+    A grade's number holds only if no other grade takes any.
+
     """
 }
 
@@ -36,11 +42,11 @@ fn worst_case(night: Night) -> Text {
   "{demanded} demanded, {tally.filled} filled, {tally.refused} refused"
 }
 
-fn grade_table(night: Night) -> Text {
-  var rows: List<List<Text>> = [["Grade", "Rooms", "Booked"]]
-  for grade in night.grades {
-    rows.push([grade.name, "{grade.rooms}", "{grade.rooms_booked()}"])
+fn grade_table(night: Night, extras: [Int]) -> Text {
+  var rows: List<List<Text>> = [["Grade", "Rooms", "Rooms booked", "Extra bookings"]]
+  for at, grade in night.grades {
+    rows.push([grade.name, "{grade.rooms}", "{grade.rooms_booked()}", "{extras[at]}"])
   }
 
-  unicode.format_table(rows, [:left, :right, :right])
+  unicode.format_table(rows, [:left, :right, :right, :right])
 }

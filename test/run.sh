@@ -3,13 +3,13 @@
 set -eu
 
 printf 'grade standard 2\nbooking 1 standard 50%% x3\n' > night
-"$PROGRAM" night --compensation 80 > out
-grep -qx 'Chance of turning anyone away: 12.5%' out
+"$PROGRAM" night --compensation 80 --limit 20% > out
+grep -qx 'Chance of turning anyone away: 12.5%, within the limit of 20%' out
 grep -qx 'Expected compensation: 10.00' out
 grep -q '^standard  *2  *3' out
 
 code=0
-echo 'grade standard two' | "$PROGRAM" --compensation 80 > out 2> err || code=$?
+echo 'grade standard two' | "$PROGRAM" --compensation 80 --limit 20% > out 2> err || code=$?
 test "$code" = 1
 test ! -s out
 grep -q '^overbook: line 1: ' err

@@ -1,0 +1,66 @@
+import ./night_file
+import ./odds { odds_of }
+import ./slow_model { Hotel }
+
+fn extras_for(text: Str, limit: Str, new_chance: Str) -> List<Int> {
+  policy = Policy {
+    limit: Chance.read(limit) else panic("that's a chance"),
+    new_chance: Chance.read(new_chance) else panic("that's a chance"),
+  }
+
+  extra_bookings(night_file.parse(text), policy)
+}
+
+type Sixteenths = Int where 0 <= it <= 15
+type NewQuarters = Int where 1 <= it <= 4
+
+test "each suggestion is the last that the slow model finds within the limit" (
+  hotel: Hotel,
+  limit: Sixteenths,
+  quarters: NewQuarters,
+) {
+  extras = extras_for(hotel.file(), "{F64(limit) * 6.25}%", "{quarters * 25}%")
+  expect extras == [0, 1, 2].map(grade => hotel.most_extra(grade, quarters, limit))
+}
+
+test "a risk that equals the limit is within it" {
+  expect extras_for("grade a 1", "25%", "50%") == [2]
+  expect extras_for("grade a 1", "24.9999%", "50%") == [1]
+}
+
+test "with no risk allowed, a grade can take the rooms that are sure to be free" {
+  night = "grade a 5\ngrade b 3\ngrade c 2\nbooking 4 b 1%\nbooking 9 c 0%"
+  expect extras_for(night, "0%", "90%") == [6, 1, 1]
+}
+
+test "a better grade can't sell the rooms that the overflow needs" {
+  expect extras_for("grade a 1\ngrade b 3\nbooking 3 a 100%", "5%", "100%") == [1, 1]
+}
+
+test "no grade can take more when another is already over the limit" {
+  expect extras_for("grade a 50\ngrade b 1\nbooking 2 b 50%", "5%", "90%") == [0, 0]
+}
+
+// 0.9999^6931 is 0.500006, and 0.9999^6932 is 0.499956.
+test "unlikely bookings can far outnumber the rooms" {
+  expect extras_for("grade a 0", "50%", "0.01%") == [6931]
+}
+
+test "booking a suggestion keeps a mid-sized hotel within the limit, and one more doesn't" {
+  night = """
+    grade g0 30
+    grade g1 12
+    grade g2 5
+    booking 1 g0 88% x24
+    booking 4 g0 62.5% x2
+    booking 2 g1 93.25% x4
+    booking 1 g2 97% x2
+
+    """
+  grade = each(0..3)
+  extra = extras_for(night, "5%", "85%")[grade]
+  for more in 0..=1 {
+    risk = odds_of(night_file.parse("{night}booking 1 g{grade} 85% x{extra + more}")).risk
+    expect (risk.numerator.mul_int(20).compare(risk.denominator) <= 0) == (more == 0)
+  }
+}
