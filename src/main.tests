@@ -81,3 +81,10 @@ test "terms that would allow endless bookings are refused" with scenarios {
     expect no_chance.exit_code == 2 and no_chance.stderr.contains("must be above 0%")
   })
 }
+
+test "a large count is printed like the others" with scenarios {
+  with_tool(() => {
+    stdout = run_command(terms, input: "grade a 0\nbooking 1000 a 50%").stdout
+    expect stdout.contains("arrives: 1000 rooms demanded, 0 filled, 1000 refused\n")
+  })
+}

@@ -38,8 +38,8 @@ fn percent(risk: Fraction) -> Text {
 
 fn worst_case(night: Night) -> Text {
   tally = outcome.place(night.steps())
-  demanded = tally.demanded.with_noun("room", "rooms")
-  "{demanded} demanded, {tally.filled} filled, {tally.refused} refused"
+  rooms = if tally.demanded == 1 { "room" } else { "rooms" }
+  "{tally.demanded} {rooms} demanded, {tally.filled} filled, {tally.refused} refused"
 }
 
 fn grade_table(night: Night, extras: [Int]) -> Text {
