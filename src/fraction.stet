@@ -30,3 +30,12 @@ pub fn Fraction.decimal(self, places: Size, rounding: Round) -> Text {
   point = digits.size - places
   "{digits[..point]}.{digits[point..]}"
 }
+
+// Returns every digit of a fraction whose decimal ends. Chances are given as decimals, so all their
+// sums and products do.
+pub fn Fraction.exact_decimal(self) -> Text {
+  // A denominator has more bits than it has factors of 2 or of 5.
+  places = @denominator.magnitude.bit_length()
+  if not @fits_in(places) { panic("a denominator has no prime factors but 2 and 5") }
+  @decimal(places, :floor).without_trailing_zeros()
+}

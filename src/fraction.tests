@@ -9,3 +9,7 @@ expect fraction(1, 201).decimal(2, :half_up) == "0.00"
 expect fraction(9999, 1000).decimal(2, :half_up) == "10.00"
 expect fraction(1, 8).times(100, 5).decimal(1, :floor) == "2.5"
 expect fraction(1, 8).fits_in(3) and not fraction(1, 8).fits_in(2)
+expect fraction(0, 1).exact_decimal() == "0"
+expect fraction(100, 1).exact_decimal() == "100"
+expect fraction(1, 1024).exact_decimal() == "0.0009765625"
+expect fraction(3126, 3125).exact_decimal() == "1.00032"

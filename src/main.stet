@@ -18,6 +18,7 @@ data Options {
   compensation: Compensation,  // what the hotel pays for each room that it refuses
   limit: Limit,  // the highest chance of turning anyone away that the desk accepts, such as 5%
   new_chance: NewChance = chance.certain,  // the chance that an extra booking shows up
+  exact: Bool,  // print every digit, and round nothing
 }
 
 Options is cli.Cli {
@@ -36,7 +37,7 @@ fn main() -> u8 {
   input = io.reader_or_stdin(options.file?.path()).read_all() catch e { return stop(2, "{e}") }
   night = night_file.parse(input) catch invalid { return stop(1, invalid.message()) }
   policy = Policy { limit: options.limit, new_chance: options.new_chance }
-  text = report(night, options.compensation, policy)
+  text = report(night, options.compensation, policy, if options.exact { :exact } else { :rounded })
   io.with_stdout(print => print(text)) catch e { return stop(3, "the output is incomplete: {e}") }
 
   0

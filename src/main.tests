@@ -88,3 +88,14 @@ test "a large count is printed like the others" with scenarios {
     expect stdout.contains("arrives: 1000 rooms demanded, 0 filled, 1000 refused\n")
   })
 }
+
+test "--exact prints every digit" with scenarios {
+  with_tool(() => {
+    stdout = run_command("{terms} --exact", input: "grade a 9\nbooking 1 a 50% x10").stdout
+    expect stdout.lines()[..3] == [
+      "Chance of turning anyone away: 0.09765625%, within the limit of 40%",
+      "Expected rooms refused: 0.0009765625",
+      "Expected compensation: 0.14697265625",
+    ]
+  })
+}

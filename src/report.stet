@@ -11,15 +11,17 @@ const places = 4
 pub type Money = Decimal(2)
 pub type Compensation = Money where it >= 0
 
-pub fn report(night: Night, compensation: Compensation, policy: Policy) -> Text {
+pub type Digits = rounded | exact
+
+pub fn report(night: Night, compensation: Compensation, policy: Policy, digits: Digits) -> Text {
   odds = odds_of(night)
   is_within_limit = policy.limit.is_at_least(odds.risk.numerator, odds.risk.denominator)
   verdict = if is_within_limit { "within" } else { "OVER" }
   owed = odds.rooms_refused.times(compensation.units, 100)
   """
-    Chance of turning anyone away: {percent(odds.risk)}, {verdict} the limit of {policy.limit}
-    Expected rooms refused: {odds.rooms_refused.decimal(places, :half_up)}
-    Expected compensation: {owed.decimal(2, :half_up)}
+    Chance of turning anyone away: {percent(odds.risk, digits)}, {verdict} the limit of {policy.limit}
+    Expected rooms refused: {average(odds.rooms_refused, places, digits)}
+    Expected compensation: {average(owed, 2, digits)}
     If everyone arrives: {worst_case(night)}
 
     {grade_table(night, extra_bookings(night, policy))}
@@ -29,11 +31,18 @@ pub fn report(night: Night, compensation: Compensation, policy: Policy) -> Text 
     """
 }
 
+fn average(value: Fraction, rounded_places: Size, digits: Digits) -> Text {
+  match digits {
+    :rounded => value.decimal(rounded_places, :half_up)
+    :exact => value.exact_decimal()
+  }
+}
+
 // A risk is rounded up, so that it never looks smaller than it is.
-fn percent(risk: Fraction) -> Text {
+fn percent(risk: Fraction, digits: Digits) -> Text {
   hundredths = risk.times(100)
-  shown = hundredths.decimal(places, :ceiling).without_trailing_zeros()
-  if hundredths.fits_in(places) { "{shown}%" } else { "{shown}% (rounded up)" }
+  if digits is :exact or hundredths.fits_in(places) { return "{hundredths.exact_decimal()}%" }
+  "{hundredths.decimal(places, :ceiling).without_trailing_zeros()}% (rounded up)"
 }
 
 fn worst_case(night: Night) -> Text {
