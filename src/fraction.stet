@@ -4,6 +4,10 @@ import big { Integer }
 pub data Fraction { numerator: Integer, denominator: Integer }
   where numerator.sign() >= 0, denominator.sign() > 0
 
+pub spec fn Fraction.is_ratio(self, numerator: Int, denominator: Int) -> Bool {
+  @numerator.value() == numerator and @denominator.value() == denominator
+}
+
 pub fn Fraction.times(self, numerator: Int, denominator: Int = 1) -> Fraction {
   require numerator >= 0, denominator > 0
 
