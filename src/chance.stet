@@ -15,8 +15,14 @@ pub const certain = Chance { yes: 1, no: 0 }
 
 pub fn Chance.ways(self) -> Int { @yes + @no }
 
-// Compares this chance with `part` out of `whole`.
+// Whether this chance is at least `part` out of `whole`.
+pub spec fn Chance.covers(self, part: Int, whole: Int) -> Bool {
+  part * (@yes + @no) <= whole * @yes
+}
+
 pub fn Chance.is_at_least(self, part: Integer, whole: Integer) -> Bool {
+  claim result == @covers(part.value(), whole.value())
+
   part.mul_int(@ways()).compare(whole.mul_int(@yes)) <= 0
 }
 

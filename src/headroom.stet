@@ -1,14 +1,23 @@
 // How many more one-room bookings each grade can take, if no other grade takes any.
 //
 // The night is cut where a grade begins. Below the cut, an Overflow says how many rooms may be
-// passed up. Above it, a table says how safe each number of waiting rooms is. Extra bookings go in
+// passed up. Above it, a Safety says how safe each number of waiting rooms is. Extra bookings go in
 // at the cut, so trying a number of them doesn't need the whole night to be counted again.
+part proofs/headroom
+
 import big { Integer }
 import ./binomial
 import ./chance { Chance }
-import ./night { Night, Step }
+import ./meaning {
+  all_ways, all_ways_multiply, every_way_counts_once, only_waiting_matters, total, total_from,
+}
+import ./night { Booking, Night, Step, grade_steps, steps_of }
 import ./odds { count_all_ways }
-import ./overflow { Overflow, count_at }
+import ./outcome { supply }
+import ./overflow {
+  Overflow, advances_join, mix, mix_splits_on_party, stands_in, values, ways_after,
+}
+import ./safety { Safety, is_joined, too_many_waiting }
 
 // Without these two conditions, a grade could take bookings without end.
 pub type Limit = Chance where it.no > 0, "must be below 100%"
@@ -16,71 +25,107 @@ pub type NewChance = Chance where it.yes > 0, "must be above 0%"
 
 pub data Policy { limit: Limit, new_chance: NewChance }
 
+pub spec fn is_within(steps: [Step], limit: Chance) -> Bool {
+  limit.covers(total(steps, :anyone_refused), all_ways(steps))
+}
+
+pub spec fn singles(count: Int, chance: Chance) -> [Step] {
+  if count <= 0 {
+    []
+  } else {
+    [Step.party(Booking { size: 1, chance })] + singles(count - 1, chance)
+  }
+}
+
+// Any number of extra bookings up to `most` keeps the risk within the limit, and no larger one
+// does.
+pub spec fn is_most(most: Int, below: [Step], above: [Step], policy: Policy) -> Bool {
+  most >= 0 and every count: Size {
+    if count > 0 {
+      is_within(below + singles(count, policy.new_chance) + above, policy.limit) == (count <= most)
+    }
+  }
+}
+
 // Returns a number for each grade. They're all 0 if the risk is already over the limit.
 pub fn extra_bookings(night: Night, policy: Policy) -> List<Int> {
-  var passed_up = List<Overflow>(), overflow = Overflow()
-  for grade in night.grades {
-    passed_up.push(overflow)
-    overflow.advance(grade.steps())
+  claim result.size == night.grades.size
+  claim every at, most in result {
+    is_most(most, steps_of(night.grades[..at]), steps_of(night.grades[at..]), policy)
   }
 
-  all_ways = count_all_ways(night.steps())
+  passed_up = overflow_into_each_grade(night)
+  night_ways = count_all_ways(night.steps())
   var extras = List.filled(night.grades.size, 0)
-  var safe: List<Integer> = [Integer.from_int(1)]
+  var safety = Safety()
   for at, grade in reverse night.grades {
-    safe = safe_before(grade.steps(), safe)
-    extras[at] = most_bookings(join(passed_up[at], safe), all_ways, policy)
+    invariant safety.steps == steps_of(night.grades[at..])
+    invariant extras.size == night.grades.size
+    invariant every done in at..extras.size {
+      is_most(extras[done], steps_of(night.grades[..done]), steps_of(night.grades[done..]), policy)
+    }
+
+    spec below = steps_of(night.grades[..at])
+    spec above = steps_of(night.grades[at..])
+    prove above == grade_steps(grade) + steps_of(night.grades[at + 1..])
+    prove below + above == steps_of(night.grades)
+    safety.prepend(grade.steps())
+    joined = safety.join(passed_up[at])
+    extras[at] = most_bookings(joined, night_ways, policy)
+    proof search_is_enough(policy, extras[at], joined, below, above)
   }
 
   extras
 }
 
-// `safe[n]` is how many ways some steps can go with nobody refused, if n rooms are waiting when
-// they begin. Given that table for the steps that follow `steps`, this returns it for them all.
-fn safe_before(steps: [Step], take later: List<Integer>) -> List<Integer> {
-  var safe = later
-  for step in reverse steps {
-    safe = match step {
-      :party(booking) => List.filled_by(safe.size, waiting => {
-        arrived = count_at(safe, waiting + booking.size).mul_int(booking.chance.yes)
-        canceled = safe[waiting].mul_int(booking.chance.no)
-        arrived.add(canceled)
-      })
-      :rooms(rooms) => List.filled_by(safe.size + rooms, waiting => safe[max(waiting - rooms, 0)])
-    }
+fn overflow_into_each_grade(night: Night) -> List<Overflow> {
+  claim result.size == night.grades.size
+  claim every at, overflow in result { overflow.is_after(steps_of(night.grades[..at])) }
+
+  var passed_up = List<Overflow>(), overflow = Overflow()
+  for at, grade in night.grades {
+    invariant passed_up.size == at and overflow.is_after(steps_of(night.grades[..at]))
+    invariant every done in 0..at { passed_up[done].is_after(steps_of(night.grades[..done])) }
+
+    passed_up.push(overflow)
+    overflow.advance(grade.steps())
+    proof advances_join([1], steps_of(night.grades[..at]), grade_steps(grade))
+    prove steps_of(night.grades[..at + 1]) == steps_of(night.grades[..at]) + grade_steps(grade)
   }
 
-  safe
-}
-
-// For each n, returns how many ways the whole night refuses nobody, if n more rooms are demanded at
-// the cut.
-fn join(below: Overflow, safe: [Integer]) -> List<Integer> {
-  List.filled_by(safe.size, more => {
-    var total = Integer.from_int(0)
-    for waiting, ways in below.ways { total = total.add(ways.mul(count_at(safe, waiting + more))) }
-    total
-  })
+  passed_up
 }
 
 // Doubles the number until it's too many, and then halves the gap.
-fn most_bookings(safe: [Integer], all_ways: Integer, policy: Policy) -> Int {
+fn most_bookings(joined: [Integer], night_ways: Integer, policy: Policy) -> Int {
+  claim result == 0 or (result > 0 and passes(policy, result, joined, night_ways.value()))
+  claim not passes(policy, result + 1, joined, night_ways.value())
+
   var allowed = 0, too_many = 1
-  while policy.allows(too_many, safe, all_ways) {
+  while policy.allows(too_many, joined, night_ways) {
+    invariant 0 <= allowed < too_many
+    invariant allowed == 0 or passes(policy, allowed, joined, night_ways.value())
+
     allowed = too_many
     too_many *= 2
   }
 
   while too_many - allowed > 1 {
+    invariant 0 <= allowed < too_many
+    invariant allowed == 0 or passes(policy, allowed, joined, night_ways.value())
+    invariant not passes(policy, too_many, joined, night_ways.value())
+
     middle = allowed + (too_many - allowed) / 2
-    if policy.allows(middle, safe, all_ways) { allowed = middle } else { too_many = middle }
+    if policy.allows(middle, joined, night_ways) { allowed = middle } else { too_many = middle }
   }
 
   allowed
 }
 
-fn Policy.allows(self, bookings: Size, safe: [Integer], all_ways: Integer) -> Bool {
-  ways = all_ways.mul(Integer.from_int(@new_chance.ways()).pow(bookings))
-  bad_ways = ways.sub(binomial.total_score(safe, bookings, @new_chance))
+fn Policy.allows(self, bookings: Size, joined: [Integer], night_ways: Integer) -> Bool {
+  claim result == passes(self, bookings, joined, night_ways.value())
+
+  ways = night_ways.mul(Integer.from_int(@new_chance.ways()).pow(bookings))
+  bad_ways = ways.sub(binomial.total_score(joined, bookings, @new_chance))
   @limit.is_at_least(bad_ways, ways)
 }

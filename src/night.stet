@@ -21,8 +21,20 @@ pub fn Grade.rooms_booked(self) -> Int { @bookings.sum(booking => booking.size) 
 // then its rooms take as many as they can. Whoever still waits after the last step is refused.
 pub type Step = party(Booking) | rooms(Rooms)
 
+pub spec fn grade_steps(grade: Grade) -> [Step] {
+  grade.bookings.map(booking => Step.party(booking)) + [Step.rooms(grade.rooms)]
+}
+
+pub spec fn steps_of(grades: [Grade]) -> [Step] { grades.flat_map(grade => grade_steps(grade)) }
+
 pub fn Grade.steps(self) -> List<Step> {
+  claim result == grade_steps(self)
+
   @bookings.map(booking => Step.party(booking)) + [Step.rooms(@rooms)]
 }
 
-pub fn Night.steps(self) -> List<Step> { @grades.flat_map(grade => grade.steps()) }
+pub fn Night.steps(self) -> List<Step> {
+  claim result == steps_of(@grades)
+
+  @grades.flat_map(grade => grade.steps())
+}

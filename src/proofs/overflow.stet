@@ -102,3 +102,7 @@ pub proof fn stands_in(passed: [Step], rest: [Step], score: Score) {
     }
   }
 }
+
+pub proof fn advances_join(ways: [Int], first: [Step], second: [Step]) {
+  claim advanced(advanced(ways, first), second) == advanced(ways, first + second)
+}

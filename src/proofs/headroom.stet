@@ -1,0 +1,196 @@
+// Why the tables at the cut give the whole night's risk, and why a search by halving is enough.
+part of headroom
+
+proof fn too_many_at_cut(ways: [Int], count: Int, more: Int, above: [Step]) {
+  require more > supply(above)
+  claim mix(ways, count, more, above, :nobody_refused) == 0
+
+  if count > 0 {
+    too_many_at_cut(ways, count - 1, more, above)
+    too_many_waiting(count - 1 + more, above)
+  }
+}
+
+proof fn extras_at_cut(
+  joined: [Integer],
+  ways: [Int],
+  above: [Step],
+  arrived: Int,
+  count: Int,
+  chance: Chance,
+) {
+  require is_joined(joined, ways, above), arrived >= 0
+  decreases count
+  claim binomial.one_by_one(values(joined), arrived, count, chance)
+    == mix(ways, ways.size, arrived, singles(count, chance) + above, :nobody_refused)
+
+  if count > 0 {
+    rest = singles(count - 1, chance) + above
+    booking = Booking { size: 1, chance }
+    extras_at_cut(joined, ways, above, arrived, count - 1, chance)
+    extras_at_cut(joined, ways, above, arrived + 1, count - 1, chance)
+    mix_splits_on_party(ways, ways.size, arrived, booking, rest, :nobody_refused)
+    prove singles(count, chance) + above == [Step.party(booking)] + rest
+  } else {
+    prove singles(count, chance) + above == above
+    if arrived >= joined.size { too_many_at_cut(ways, ways.size, arrived, above) }
+  }
+}
+
+proof fn ways_of_singles(count: Int, chance: Chance) {
+  claim all_ways(singles(count, chance)) == big.power(chance.yes + chance.no, count)
+
+  if count > 0 {
+    ways_of_singles(count - 1, chance)
+    prove singles(count, chance)[1..] == singles(count - 1, chance)
+  }
+}
+
+proof fn ways_with_extras(below: [Step], above: [Step], count: Int, chance: Chance) {
+  claim all_ways(below + singles(count, chance) + above)
+    == all_ways(below + above) * big.power(chance.yes + chance.no, count)
+
+  ways_of_singles(count, chance)
+  all_ways_multiply(below, above)
+  all_ways_multiply(below, singles(count, chance))
+  all_ways_multiply(below + singles(count, chance), above)
+}
+
+// What `Policy.allows` works out.
+spec fn passes(policy: Policy, count: Int, joined: [Integer], night_ways: Int) -> Bool {
+  chance = policy.new_chance
+  ways = night_ways * big.power(chance.yes + chance.no, count)
+  bad_ways = ways - binomial.one_by_one(values(joined), 0, count, chance)
+  policy.limit.covers(bad_ways, ways)
+}
+
+proof fn passes_if_within(
+  policy: Policy,
+  count: Int,
+  joined: [Integer],
+  below: [Step],
+  above: [Step],
+) {
+  require is_joined(joined, ways_after(below), above)
+  claim passes(policy, count, joined, all_ways(below + above))
+    == is_within(below + singles(count, policy.new_chance) + above, policy.limit)
+
+  extras = singles(count, policy.new_chance)
+  extras_at_cut(joined, ways_after(below), above, 0, count, policy.new_chance)
+  stands_in(below, extras + above, :nobody_refused)
+  prove below + (extras + above) == below + extras + above
+  ways_with_extras(below, above, count, policy.new_chance)
+  every_way_counts_once(0, below + extras + above)
+  only_waiting_matters([], below + extras + above, :anyone_refused)
+}
+
+proof fn more_waiting_is_riskier(fewer: Int, more: Int, steps: [Step]) {
+  require fewer <= more
+  decreases steps.size
+  claim total_from(fewer, steps, :anyone_refused) <= total_from(more, steps, :anyone_refused)
+
+  match steps.first() {
+    some(:party(booking)) => {
+      more_waiting_is_riskier(fewer + booking.size, more + booking.size, steps[1..])
+      more_waiting_is_riskier(fewer, more, steps[1..])
+    }
+    some(:rooms(rooms)) =>
+      more_waiting_is_riskier(max(fewer - rooms, 0), max(more - rooms, 0), steps[1..])
+    none => {}
+  }
+}
+
+proof fn a_booking_adds_risk(waiting: Int, below: [Step], extra: Booking, above: [Step]) {
+  decreases below.size
+  claim total_from(waiting, below + [Step.party(extra)] + above, :anyone_refused)
+    >= (extra.chance.yes + extra.chance.no) * total_from(waiting, below + above, :anyone_refused)
+
+  longer = below + [Step.party(extra)] + above
+  if below.first() is some(step) {
+    prove longer[1..] == below[1..] + [Step.party(extra)] + above
+    prove (below + above)[1..] == below[1..] + above
+    match step {
+      :party(booking) => {
+        a_booking_adds_risk(waiting + booking.size, below[1..], extra, above)
+        a_booking_adds_risk(waiting, below[1..], extra, above)
+      }
+      :rooms(rooms) => a_booking_adds_risk(max(waiting - rooms, 0), below[1..], extra, above)
+    }
+  } else {
+    prove longer[1..] == above and below + above == above
+    more_waiting_is_riskier(waiting, waiting + extra.size, above)
+  }
+}
+
+proof fn cancel_factor(limit: Chance, factor: Int, part: Int, larger_part: Int, whole: Int) {
+  require factor > 0, larger_part >= factor * part, limit.covers(larger_part, factor * whole)
+  claim limit.covers(part, whole)
+  prove factor * (part * (limit.yes + limit.no)) <= larger_part * (limit.yes + limit.no)
+}
+
+proof fn one_fewer_is_within(policy: Policy, below: [Step], above: [Step], count: Int) {
+  require count > 0, is_within(below + singles(count, policy.new_chance) + above, policy.limit)
+  claim is_within(below + singles(count - 1, policy.new_chance) + above, policy.limit)
+
+  chance = policy.new_chance
+  extra = Booking { size: 1, chance }
+  longer = below + singles(count, chance) + above
+  shorter = below + singles(count - 1, chance) + above
+  rest = singles(count - 1, chance) + above
+  prove longer == below + [Step.party(extra)] + rest and shorter == below + rest
+  a_booking_adds_risk(0, below, extra, rest)
+  only_waiting_matters([], longer, :anyone_refused)
+  only_waiting_matters([], shorter, :anyone_refused)
+  prove all_ways(longer) == (chance.yes + chance.no) * all_ways(shorter) by {
+    ways_with_extras(below, above, count, chance)
+    ways_with_extras(below, above, count - 1, chance)
+  }
+
+  cancel_factor(
+    policy.limit,
+    chance.yes + chance.no,
+    total(shorter, :anyone_refused),
+    total(longer, :anyone_refused),
+    all_ways(shorter),
+  )
+}
+
+proof fn fewer_are_within(policy: Policy, below: [Step], above: [Step], fewer: Int, more: Int) {
+  require 0 <= fewer <= more
+  decreases more
+  claim if is_within(below + singles(more, policy.new_chance) + above, policy.limit) {
+    is_within(below + singles(fewer, policy.new_chance) + above, policy.limit)
+  }
+
+  if fewer < more and is_within(below + singles(more, policy.new_chance) + above, policy.limit) {
+    one_fewer_is_within(policy, below, above, more)
+    fewer_are_within(policy, below, above, fewer, more - 1)
+  }
+}
+
+proof fn search_is_enough(
+  policy: Policy,
+  most: Int,
+  joined: [Integer],
+  below: [Step],
+  above: [Step],
+) {
+  require is_joined(joined, ways_after(below), above), most >= 0
+  require most == 0 or passes(policy, most, joined, all_ways(below + above))
+  require not passes(policy, most + 1, joined, all_ways(below + above))
+  claim is_most(most, below, above, policy)
+
+  passes_if_within(policy, most, joined, below, above)
+  passes_if_within(policy, most + 1, joined, below, above)
+  prove every count: Size {
+    if count > 0 {
+      is_within(below + singles(count, policy.new_chance) + above, policy.limit) == (count <= most)
+    }
+  } by {
+    if count <= most {
+      fewer_are_within(policy, below, above, count, most)
+    } else {
+      fewer_are_within(policy, below, above, most + 1, count)
+    }
+  }
+}
