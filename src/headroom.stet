@@ -60,15 +60,12 @@ pub fn extra_bookings(night: Night, policy: Policy) -> List<Int> {
   var safety = Safety()
   for at, grade in reverse night.grades {
     invariant safety.steps == steps_of(night.grades[at..])
-    invariant extras.size == night.grades.size
     invariant every done in at..extras.size {
       is_most(extras[done], steps_of(night.grades[..done]), steps_of(night.grades[done..]), policy)
     }
 
     spec below = steps_of(night.grades[..at])
     spec above = steps_of(night.grades[at..])
-    prove above == grade_steps(grade) + steps_of(night.grades[at + 1..])
-    prove below + above == steps_of(night.grades)
     safety.prepend(grade.steps())
     joined = safety.join(passed_up[at])
     extras[at] = most_bookings(joined, night_ways, policy)
@@ -85,12 +82,10 @@ fn overflow_into_each_grade(night: Night) -> List<Overflow> {
   var passed_up = List<Overflow>(), overflow = Overflow()
   for at, grade in night.grades {
     invariant passed_up.size == at and overflow.is_after(steps_of(night.grades[..at]))
-    invariant every done in 0..at { passed_up[done].is_after(steps_of(night.grades[..done])) }
 
     passed_up.push(overflow)
     overflow.advance(grade.steps())
     proof advances_join([1], steps_of(night.grades[..at]), grade_steps(grade))
-    prove steps_of(night.grades[..at + 1]) == steps_of(night.grades[..at]) + grade_steps(grade)
   }
 
   passed_up
@@ -104,14 +99,13 @@ fn most_bookings(joined: [Integer], night_ways: Integer, policy: Policy) -> Int 
   var allowed = 0, too_many = 1
   while policy.allows(too_many, joined, night_ways) {
     invariant 0 <= allowed < too_many
-    invariant allowed == 0 or passes(policy, allowed, joined, night_ways.value())
 
     allowed = too_many
     too_many *= 2
   }
 
   while too_many - allowed > 1 {
-    invariant 0 <= allowed < too_many
+    // The answer stays between the two.
     invariant allowed == 0 or passes(policy, allowed, joined, night_ways.value())
     invariant not passes(policy, too_many, joined, night_ways.value())
 

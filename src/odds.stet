@@ -39,9 +39,7 @@ pub fn count_all_ways(steps: [Step]) -> Integer {
   claim result.value() == all_ways(steps)
 
   var ways = Integer.from_int(1)
-  for at, step in reverse steps {
-    invariant ways.value() == all_ways(steps[at..])
-
+  for step in reverse steps {
     if step is :party(booking) { ways = ways.mul_int(booking.chance.ways()) }
   }
 

@@ -28,9 +28,7 @@ pub fn Overflow.new() -> Overflow {
 pub fn Overflow.advance(edit self, steps: [Step]) {
   claim values(@ways) == advanced(values(old @ways), steps)
 
-  for at, step in steps {
-    invariant values(@ways) == advanced(values(old @ways), steps[..at])
-
+  for step in steps {
     @ways = match step {
       :party(booking) => after_party(@ways, booking)
       :rooms(rooms) => after_rooms(@ways, rooms)

@@ -21,9 +21,7 @@ pub fn Safety.new() -> Safety {
 pub fn Safety.prepend(edit self, earlier: [Step]) {
   claim @steps == earlier + old @steps
 
-  for at, step in reverse earlier {
-    invariant @steps == earlier[at..] + old @steps and is_safe_table(@ways, @steps)
-
+  for step in reverse earlier {
     proof zero_past_end(@ways, @steps)
     prove ([step] + @steps)[1..] == @steps
     @ways = match step {

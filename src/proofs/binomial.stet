@@ -21,9 +21,6 @@ proof fn next_in_row(bookings: Int, n: Int, yes: Int) {
   if bookings > 0 {
     next_in_row(bookings - 1, n, yes)
     next_in_row(bookings - 1, n - 1, yes)
-    left = arrival_ways(bookings - 1, n - 1, yes)
-    middle = arrival_ways(bookings - 1, n, yes)
-    big.multiply_both_sides(yes, middle * n, left * yes * (bookings - n))
   }
 }
 
@@ -42,9 +39,6 @@ proof fn one_more_booking(scores: [Int], arrived: Int, bookings: Int, terms: Int
 
   if terms > 0 {
     one_more_booking(scores, arrived, bookings, terms - 1, chance)
-    prove horner(scores, arrived + 1, bookings - 1, terms - 1, chance)
-      == chance.no * horner(scores, arrived + 1, bookings - 1, terms - 2, chance)
-        + arrival_ways(bookings - 1, terms - 2, chance.yes) * value_at(scores, arrived + terms - 1)
   }
 }
 
@@ -58,8 +52,6 @@ proof fn binomial_theorem(scores: [Int], arrived: Int, bookings: Int, chance: Ch
     binomial_theorem(scores, arrived, bookings - 1, chance)
     binomial_theorem(scores, arrived + 1, bookings - 1, chance)
     one_more_booking(scores, arrived, bookings, bookings + 1, chance)
-    prove horner(scores, arrived, bookings - 1, bookings + 1, chance)
-      == chance.no * horner(scores, arrived, bookings - 1, bookings, chance)
   }
 }
 

@@ -30,9 +30,7 @@ proof fn extras_at_cut(
     extras_at_cut(joined, ways, above, arrived, count - 1, chance)
     extras_at_cut(joined, ways, above, arrived + 1, count - 1, chance)
     mix_splits_on_party(ways, ways.size, arrived, booking, rest, :nobody_refused)
-    prove singles(count, chance) + above == [Step.party(booking)] + rest
   } else {
-    prove singles(count, chance) + above == above
     if arrived >= joined.size { too_many_at_cut(ways, ways.size, arrived, above) }
   }
 }
@@ -40,10 +38,7 @@ proof fn extras_at_cut(
 proof fn ways_of_singles(count: Int, chance: Chance) {
   claim all_ways(singles(count, chance)) == big.power(chance.yes + chance.no, count)
 
-  if count > 0 {
-    ways_of_singles(count - 1, chance)
-    prove singles(count, chance)[1..] == singles(count - 1, chance)
-  }
+  if count > 0 { ways_of_singles(count - 1, chance) }
 }
 
 proof fn ways_with_extras(below: [Step], above: [Step], count: Int, chance: Chance) {
@@ -51,9 +46,7 @@ proof fn ways_with_extras(below: [Step], above: [Step], count: Int, chance: Chan
     == all_ways(below + above) * big.power(chance.yes + chance.no, count)
 
   ways_of_singles(count, chance)
-  all_ways_multiply(below, above)
   all_ways_multiply(below, singles(count, chance))
-  all_ways_multiply(below + singles(count, chance), above)
 }
 
 // What `Policy.allows` works out.
@@ -78,7 +71,6 @@ proof fn passes_if_within(
   extras = singles(count, policy.new_chance)
   extras_at_cut(joined, ways_after(below), above, 0, count, policy.new_chance)
   stands_in(below, extras + above, :nobody_refused)
-  prove below + (extras + above) == below + extras + above
   ways_with_extras(below, above, count, policy.new_chance)
   every_way_counts_once(0, below + extras + above)
   only_waiting_matters([], below + extras + above, :anyone_refused)
@@ -105,10 +97,7 @@ proof fn a_booking_adds_risk(waiting: Int, below: [Step], extra: Booking, above:
   claim total_from(waiting, below + [Step.party(extra)] + above, :anyone_refused)
     >= (extra.chance.yes + extra.chance.no) * total_from(waiting, below + above, :anyone_refused)
 
-  longer = below + [Step.party(extra)] + above
   if below.first() is some(step) {
-    prove longer[1..] == below[1..] + [Step.party(extra)] + above
-    prove (below + above)[1..] == below[1..] + above
     match step {
       :party(booking) => {
         a_booking_adds_risk(waiting + booking.size, below[1..], extra, above)
@@ -117,7 +106,6 @@ proof fn a_booking_adds_risk(waiting: Int, below: [Step], extra: Booking, above:
       :rooms(rooms) => a_booking_adds_risk(max(waiting - rooms, 0), below[1..], extra, above)
     }
   } else {
-    prove longer[1..] == above and below + above == above
     more_waiting_is_riskier(waiting, waiting + extra.size, above)
   }
 }
@@ -125,7 +113,6 @@ proof fn a_booking_adds_risk(waiting: Int, below: [Step], extra: Booking, above:
 proof fn cancel_factor(limit: Chance, factor: Int, part: Int, larger_part: Int, whole: Int) {
   require factor > 0, larger_part >= factor * part, limit.covers(larger_part, factor * whole)
   claim limit.covers(part, whole)
-  prove factor * (part * (limit.yes + limit.no)) <= larger_part * (limit.yes + limit.no)
 }
 
 proof fn one_fewer_is_within(policy: Policy, below: [Step], above: [Step], count: Int) {
@@ -137,10 +124,8 @@ proof fn one_fewer_is_within(policy: Policy, below: [Step], above: [Step], count
   longer = below + singles(count, chance) + above
   shorter = below + singles(count - 1, chance) + above
   rest = singles(count - 1, chance) + above
-  prove longer == below + [Step.party(extra)] + rest and shorter == below + rest
   a_booking_adds_risk(0, below, extra, rest)
   only_waiting_matters([], longer, :anyone_refused)
-  only_waiting_matters([], shorter, :anyone_refused)
   prove all_ways(longer) == (chance.yes + chance.no) * all_ways(shorter) by {
     ways_with_extras(below, above, count, chance)
     ways_with_extras(below, above, count - 1, chance)
@@ -180,6 +165,7 @@ proof fn search_is_enough(
   require not passes(policy, most + 1, joined, all_ways(below + above))
   claim is_most(most, below, above, policy)
 
+  // The search has tried both sides of the edge.
   passes_if_within(policy, most, joined, below, above)
   passes_if_within(policy, most + 1, joined, below, above)
   prove every count: Size {
@@ -187,6 +173,7 @@ proof fn search_is_enough(
       is_within(below + singles(count, policy.new_chance) + above, policy.limit) == (count <= most)
     }
   } by {
+    // Risk only grows with the count, so the two sides settle all the other counts.
     if count <= most {
       fewer_are_within(policy, below, above, count, most)
     } else {

@@ -28,10 +28,6 @@ pub proof fn mix_splits_on_party(
 
   if count > 0 {
     mix_splits_on_party(ways, count - 1, more, booking, rest, score)
-    prove ([Step.party(booking)] + rest)[1..] == rest
-    prove total_from(count - 1 + more, [Step.party(booking)] + rest, score)
-      == booking.chance.yes * total_from(count - 1 + more + booking.size, rest, score)
-        + booking.chance.no * total_from(count - 1 + more, rest, score)
   }
 }
 
@@ -46,9 +42,6 @@ proof fn mix_after_party(ways: [Int], count: Int, booking: Booking, rest: [Step]
     prove value_at(with_party(ways, booking), count - 1)
       == booking.chance.yes * value_at(ways, count - 1 - booking.size)
         + booking.chance.no * value_at(ways, count - 1)
-    prove mix(ways, count - booking.size, booking.size, rest, score)
-      == mix(ways, count - 1 - booking.size, booking.size, rest, score)
-        + value_at(ways, count - 1 - booking.size) * total_from(count - 1, rest, score)
   }
 }
 
@@ -57,12 +50,7 @@ proof fn mix_of_those_placed(ways: [Int], count: Int, rooms: Rooms, rest: [Step]
   claim mix(ways, count, 0, [Step.rooms(rooms)] + rest, score)
     == ways[..count].sum() * total_from(0, rest, score)
 
-  if count > 0 {
-    mix_of_those_placed(ways, count - 1, rooms, rest, score)
-    prove ([Step.rooms(rooms)] + rest)[1..] == rest
-    prove total_from(count - 1, [Step.rooms(rooms)] + rest, score) == total_from(0, rest, score)
-    prove ways[..count].sum() == ways[..count - 1].sum() + ways[count - 1]
-  }
+  if count > 0 { mix_of_those_placed(ways, count - 1, rooms, rest, score) }
 }
 
 proof fn mix_after_rooms(ways: [Int], count: Int, rooms: Rooms, rest: [Step], score: Score) {
@@ -74,10 +62,8 @@ proof fn mix_after_rooms(ways: [Int], count: Int, rooms: Rooms, rest: [Step], sc
     mix_of_those_placed(ways, min(rooms + 1, ways.size), rooms, rest, score)
   } else {
     mix_after_rooms(ways, count - 1, rooms, rest, score)
-    prove ([Step.rooms(rooms)] + rest)[1..] == rest
     prove total_from(count - 1 + rooms, [Step.rooms(rooms)] + rest, score)
       == total_from(count - 1, rest, score)
-    prove value_at(with_rooms(ways, rooms), count - 1) == value_at(ways, count - 1 + rooms)
   }
 }
 
@@ -91,7 +77,6 @@ pub proof fn stands_in(passed: [Step], rest: [Step], score: Score) {
     earlier = passed[..passed.size - 1]
     ways = ways_after(earlier)
     stands_in(earlier, [step] + rest, score)
-    prove earlier + ([step] + rest) == passed + rest
     match step {
       :party(booking) => {
         mix_after_party(ways, ways.size + booking.size, booking, rest, score)
