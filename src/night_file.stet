@@ -50,7 +50,7 @@ type Grades = Map<Text, Grade>
 
 pub fn parse(input: [u8]) -> Night {
   var grades = Grades(), number = 0
-  for line in (input.strip_prefix(byte_order_mark) else input).split('\n') {
+  for line in with_plain_line_ends(input.strip_prefix(byte_order_mark) else input).split('\n') {
     number += 1
     read_line(edit grades, line) catch mistake { fail Invalid.line(number, mistake) }
   }
@@ -58,6 +58,9 @@ pub fn parse(input: [u8]) -> Night {
   if grades.is_empty() { fail Invalid.no_grades }
   Night { grades: grades.values() }
 }
+
+// A lone CR ends a line too, or else a comment would hide the bookings that follow it.
+fn with_plain_line_ends(input: [u8]) -> List<u8> { input.replace("\r\n", "\n").replace("\r", "\n") }
 
 fn read_line(edit grades: Grades, line: [u8]) {
   (before_comment, _) = line.cut('#')

@@ -19,6 +19,12 @@ test "a file that was saved on Windows reads the same" {
   expect parse("\u{feff}grade a 1\r\nbooking\t1 a 5%\r\n") == parse("grade a 1\nbooking 1 a 5%")
 }
 
+test "a comment ends at any kind of line end, and each counts as one line" {
+  end = each("\n", "\r\n", "\r")
+  expect parse("grade a 1 # note{end}booking 1 a 5%").grades[0].bookings.size == 1
+  expect parse("grade a 1{end}oops") fails :line(2, :unknown_line)
+}
+
 fn mistake_in(line: [u8]) -> Mistake? {
   _ = parse(concat(["grade a 1\n\n", line])) catch invalid {
     :line(3, mistake) = invalid else panic("the mistake is on line 3")
