@@ -27,3 +27,4 @@ SPEC.md is silent on these. Each has the answer that the program follows for now
 
 ## Other rules
 - A risk that exactly equals the limit is within it.
+- If the risk is already over the limit, the report says OVER, and every grade can take 0 more.

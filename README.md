@@ -1,3 +1,74 @@
 # Hotel Overbooking Odds
 
-`overbook` reads one night's rooms and bookings. SPEC.md says what it's for.
+`overbook` takes one night's rooms and bookings. It prints the exact chance that anyone has to be
+sent to another hotel, the expected compensation, and how many more bookings each grade can take.
+
+## Running it
+`stet build` writes the program to tmp/main. Save this as friday.txt:
+
+    grade standard 40
+    grade deluxe 12
+    grade suite 4
+    booking 1 standard 88% x35
+    booking 2 standard 92.5% x3
+    booking 6 standard 70%
+    booking 1 deluxe 91% x9
+    booking 1 suite 97% x2
+
+Then run:
+
+    $ tmp/main friday.txt --limit 5% --compensation 180 --new-chance 90%
+    Chance of turning anyone away: 1.7101% (rounded up), within the limit of 5%
+    Expected rooms refused: 0.0196
+    Expected compensation: 3.54
+    If everyone arrives: 58 rooms demanded, 56 filled, 2 refused
+
+    Grade     Rooms  Rooms booked  Extra bookings
+    standard     40            47               0
+    deluxe       12             9               0
+    suite         4             2               0
+
+    Each extra booking is for one room, and shows up with a chance of 90%.
+    A grade's number holds only if no other grade takes any.
+
+| Line | Meaning |
+|-|-|
+| `grade NAME ROOMS` | List the grades **from the lowest to the best**, each above its bookings. A name is one word, and its case doesn't matter. |
+| `booking SIZE GRADE CHANCE` | One party, which needs SIZE rooms if it shows up. End the line with `x12` for twelve separate parties like it. |
+
+`#` begins a comment. A chance needs its % sign, and has up to 4 decimal places. Rooms, sizes and
+repeats go up to 100,000. With no file, or with `-`, the night is read from standard input.
+
+| Option | Meaning |
+|-|-|
+| `--limit CHANCE` | The highest risk that the desk accepts, below 100%. Required. |
+| `--compensation AMOUNT` | What each refused room costs, with up to 2 decimal places. Required. |
+| `--new-chance CHANCE` | The chance that an extra booking shows up, above 0%. The default is 100%. |
+| `--exact` | Print every digit. Otherwise the risk is rounded up, and averages go to the nearest. |
+
+The exit code is 0 with a report, even one that's over the limit. It's 1 for a mistake in the night,
+2 for a wrong option or a file that can't be read, and 3 if the report couldn't be written.
+
+Parties are taken to be independent, and one that arrives may be split between grades or hotels.
+NOTES.md has these choices and the others.
+
+Exact numbers get long, so the time grows steeply with the bookings, entered or suggested. A full
+hotel of 1,000 rooms takes under a second, 2,000 a few seconds, and 7,000 about a minute. A
+`--new-chance` of 0.01% can suggest millions of bookings, which is slow too.
+
+## What's proved
+These hold for any night that has been read, whenever the calculation finishes.
+- The risk and the expected rooms refused are exactly the averages over every outcome, in which each
+  party arrives or cancels as a whole (`odds_of`).
+- In every outcome, rooms demanded equal rooms filled plus rooms refused (`place`).
+- A spare room never makes up for a shortfall in a better grade, and the rooms refused are no more
+  than a real shortfall (`nobody_moves_down`, `nobody_is_refused_needlessly`).
+- A grade's suggested extra bookings, or any smaller number from 1 up, keep the exact risk within
+  the limit. Any larger number puts it over (`extra_bookings`).
+
+## What's only tested
+- Reading the night, the chances and the options.
+- Multiplying the expected rooms refused by the compensation, rounding, and printing the report.
+- That the proofs' account of a night matches SPEC.md. The odds and the suggestions are compared
+  with a slow model, which visits each outcome and hands out the rooms one at a time.
+- That a run finishes. Overflow and indexes are checked as it runs, where they aren't proved safe.
