@@ -9,7 +9,7 @@ sent to another hotel, the expected compensation, and how many more bookings eac
     grade standard 40
     grade deluxe 12
     grade suite 4
-    booking 1 standard 88% x35
+    booking 1 standard 80% x36
     booking 2 standard 92.5% x3
     booking 6 standard 70%
     booking 1 deluxe 91% x9
@@ -18,15 +18,15 @@ sent to another hotel, the expected compensation, and how many more bookings eac
 Then run:
 
     $ tmp/main friday.txt --limit 5% --compensation 180 --new-chance 90%
-    Chance of turning anyone away: 1.7101% (rounded up), within the limit of 5%
-    Expected rooms refused: 0.0196
-    Expected compensation: 3.54
-    If everyone arrives: 58 rooms demanded, 56 filled, 2 refused
+    Chance of turning anyone away: 0.4311% (rounded up), within the limit of 5%
+    Expected rooms refused: 0.0052
+    Expected compensation: 0.93
+    If everyone arrives: 59 rooms demanded, 56 filled, 3 refused
 
     Grade     Rooms  Rooms booked  Extra bookings
-    standard     40            47               0
-    deluxe       12             9               0
-    suite         4             2               0
+    standard     40            48               2
+    deluxe       12             9               2
+    suite         4             2               2
 
     Each extra booking is for one room, and shows up with a chance of 90%.
     A grade's number holds only if no other grade takes any.
