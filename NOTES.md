@@ -28,3 +28,5 @@ SPEC.md is silent on these. Each has the answer that the program follows for now
 ## Other rules
 - A risk that exactly equals the limit is within it.
 - If the risk is already over the limit, the report says OVER, and every grade can take 0 more.
+- A line, and so a comment, ends at LF, CR, CR LF, a vertical tab, a form feed, U+001C to U+001E,
+  U+0085, U+2028 or U+2029. Each counts as one line in a message.

@@ -48,6 +48,13 @@ test "bad input gets a message and no report" with scenarios {
   })
 }
 
+test "a booking after a comment and a Unicode line separator is counted" with scenarios {
+  with_tool(() => {
+    stdout = run_command(terms, input: "grade a 2 # c\u{2028}booking 5 a 100%").stdout
+    expect stdout.lines()[0] == "Chance of turning anyone away: 100%, OVER the limit of 40%"
+  })
+}
+
 test "a tiny risk isn't shown as none, and a near certainty says that it's rounded" with scenarios {
   with_tool(() => {
     tiny = run_command(terms, input: "grade a 9\nbooking 1 a 1% x10")

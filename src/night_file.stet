@@ -4,6 +4,7 @@
 //     booking 2 standard 90% x15  # fifteen parties, each of two rooms
 import unicode
 import ./chance { Chance }
+import ./lines
 import ./night { Booking, Count, Grade, Night, Rooms, max_count }
 
 pub type Mistake =
@@ -49,18 +50,14 @@ const byte_order_mark = "\u{feff}"
 type Grades = Map<Text, Grade>
 
 pub fn parse(input: [u8]) -> Night {
-  var grades = Grades(), number = 0
-  for line in with_plain_line_ends(input.strip_prefix(byte_order_mark) else input).split('\n') {
-    number += 1
-    read_line(edit grades, line) catch mistake { fail Invalid.line(number, mistake) }
+  var grades = Grades()
+  for at, line in lines.split(input.strip_prefix(byte_order_mark) else input) {
+    read_line(edit grades, line) catch mistake { fail Invalid.line(at + 1, mistake) }
   }
 
   if grades.is_empty() { fail Invalid.no_grades }
   Night { grades: grades.values() }
 }
-
-// A lone CR ends a line too, or else a comment would hide the bookings that follow it.
-fn with_plain_line_ends(input: [u8]) -> List<u8> { input.replace("\r\n", "\n").replace("\r", "\n") }
 
 fn read_line(edit grades: Grades, line: [u8]) {
   (before_comment, _) = line.cut('#')

@@ -20,9 +20,30 @@ test "a file that was saved on Windows reads the same" {
 }
 
 test "a comment ends at any kind of line end, and each counts as one line" {
-  end = each("\n", "\r\n", "\r")
+  end = each(
+    "\n",
+    "\r\n",
+    "\r",
+    "\u{b}",
+    "\u{c}",
+    "\u{1c}",
+    "\u{1d}",
+    "\u{1e}",
+    "\u{85}",
+    "\u{2028}",
+    "\u{2029}",
+  )
   expect parse("grade a 1 # note{end}booking 1 a 5%").grades[0].bookings.size == 1
   expect parse("grade a 1{end}oops") fails :line(2, :unknown_line)
+}
+
+test "a comment goes on past characters that share bytes with a line end" {
+  note = each("\t", "Å", "…", "\u{2027}", "\u{3028}")
+  expect parse("grade a 1 # {note} note") == parse("grade a 1")
+}
+
+test "a comment needn't be UTF-8" {
+  expect parse(concat(["grade a 1 # ", [0xe9, 0x85], " note"])) == parse("grade a 1")
 }
 
 fn mistake_in(line: [u8]) -> Mistake? {
