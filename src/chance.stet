@@ -36,12 +36,28 @@ pub Chance is Shown, FromText {
 
   // The % sign is required, since a bare 0.9 could mean either 0.9% or 90%.
   fn read(text: Str) -> Chance? {
+    claim (result is not none) == (millionths_in(text) is some(units) and 0 <= units <= 1_000_000)
+    claim if result is some(chance) {
+      millionths_in(text) is some(units)
+        and chance.yes * 1_000_000 == units * (chance.yes + chance.no)
+    }
+
     percent = try Percent.read(try text.strip_suffix("%"))
     from_units(try Ways.of(percent.units))
   }
 }
 
+spec fn millionths_in(text: Str) -> Int? {
+  if text.strip_suffix("%") is some(number) and Percent.read(number) is some(percent) {
+    percent.units
+  } else {
+    none
+  }
+}
+
 fn from_units(units: Ways) -> Chance {
+  claim result.yes * certain_units == units * (result.yes + result.no)
+
   common = units.gcd(certain_units)
   Chance { yes: units / common, no: (certain_units - units) / common }
 }

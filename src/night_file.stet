@@ -2,10 +2,16 @@
 //
 //     grade standard 40
 //     booking 2 standard 90% x15  # fifteen parties, each of two rooms
+part proofs/night_file
+
 import unicode
 import ./chance { Chance }
 import ./lines
 import ./night { Booking, Count, Grade, Night, Rooms, max_count }
+import ./night_format {
+  are_read_from, are_understood, bookings, bookings_on, heading_in, headings, is_understood, key_of,
+  lists_grade, parties_in, words_on,
+}
 
 pub type Mistake =
   | not_utf8
@@ -50,16 +56,40 @@ const byte_order_mark = "\u{feff}"
 type Grades = Map<Text, Grade>
 
 pub fn parse(input: [u8]) -> Night {
+  claim succeeds == (are_understood(lines_of(input)) and headings(lines_of(input)).size > 0)
+  claim if succeeds { are_read_from(result.grades, lines_of(input)) }
+
+  // A refusal names the first line that's wrong.
+  claim if fails Invalid.line(number, _) {
+    1 <= number <= lines_of(input).size
+      and are_understood(lines_of(input)[..number - 1])
+      and not are_understood(lines_of(input)[..number])
+  }
+
+  all_lines = lines_of(input)
   var grades = Grades()
-  for at, line in lines.split(input.strip_prefix(byte_order_mark) else input) {
+  for at, line in all_lines {
+    invariant are_understood(all_lines[..at]) and is_state_after(grades, all_lines[..at])
+
+    spec before = grades
+    proof keys_are_listed(grades, all_lines[..at])
     read_line(edit grades, line) catch mistake { fail Invalid.line(at + 1, mistake) }
+    proof one_more_line(before, grades, all_lines[..at], line)
+    prove all_lines[..at + 1] == all_lines[..at] + [line]
   }
 
   if grades.is_empty() { fail Invalid.no_grades }
   Night { grades: grades.values() }
 }
 
+fn lines_of(input: [u8]) -> List<[u8]> {
+  lines.split(input.strip_prefix(byte_order_mark) else input)
+}
+
 fn read_line(edit grades: Grades, line: [u8]) {
+  claim succeeds == fits(line, old grades)
+  claim if succeeds { takes_in(old grades, grades, line) }
+
   (before_comment, _) = line.cut('#')
   text = before_comment.utf8() else fail Mistake.not_utf8
   match text.words().list() {

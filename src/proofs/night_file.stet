@@ -1,0 +1,62 @@
+// Why reading one line at a time into a Map gives the night that the lines describe.
+part of night_file
+
+spec fn is_state_after(grades: Grades, read: [[u8]]) -> Bool {
+  are_read_from(grades.values(), read)
+    and (every entry in grades.entry_list() { entry.key == key_of(entry.value.name) })
+}
+
+spec fn has_key(grades: Grades, key: [u8]) -> Bool {
+  any entry in grades.entry_list() { entry.key == key }
+}
+
+// The same as `is_understood`, from the grades so far.
+spec fn fits(line: [u8], grades: Grades) -> Bool {
+  words = words_on(line)
+  if line.cut('#').0.utf8() is none { return false }
+  if heading_in(words) is some(heading) { return not has_key(grades, key_of(heading.name)) }
+  if parties_in(words) is some(parties) { return has_key(grades, parties.grade_key) }
+  words.size == 0
+}
+
+// The grades keep all that they had, and gain just what the line says.
+spec fn takes_in(before: Grades, after: Grades, line: [u8]) -> Bool {
+  was = before.entry_list()
+  now = after.entry_list()
+  now.size >= was.size
+    and (every at in 0..was.size {
+      now[at].key == was[at].key
+        and now[at].value.name == was[at].value.name
+        and now[at].value.rooms == was[at].value.rooms
+        and now[at].value.bookings == was[at].value.bookings + bookings_on(line, was[at].key)
+    })
+    and if heading_in(words_on(line)) is some(heading) {
+      now.size == was.size + 1
+        and now[was.size].key == key_of(heading.name)
+        and now[was.size].value.name == heading.name
+        and now[was.size].value.rooms == heading.rooms
+        and now[was.size].value.bookings.size == 0
+    } else {
+      now.size == was.size
+    }
+}
+
+proof fn keys_are_listed(grades: Grades, read: [[u8]]) {
+  require is_state_after(grades, read)
+  claim every key: List<u8> { has_key(grades, key) == lists_grade(read, key) }
+}
+
+proof fn no_bookings_before_grade(read: [[u8]], key: [u8]) {
+  require are_understood(read), not lists_grade(read, key)
+  claim bookings(read, key).size == 0
+}
+
+proof fn one_more_line(before: Grades, after: Grades, read: [[u8]], line: [u8]) {
+  require is_state_after(before, read), are_understood(read), is_understood(line, read)
+  require takes_in(before, after, line)
+  claim is_state_after(after, read + [line]) and are_understood(read + [line])
+
+  if heading_in(words_on(line)) is some(heading) {
+    no_bookings_before_grade(read, key_of(heading.name))
+  }
+}
