@@ -80,3 +80,85 @@ test "damaged input is read or refused, and never panics" (position: u8, new_byt
   if new_byte is some(byte) { input[index] = byte } else { input.truncate(index) }
   _ = parse(input) catch invalid { expect not invalid.message().is_empty() }
 }
+
+// The rest writes a night in many styles, and expects to get back what it wrote.
+
+table LineEnd | bytes: Str {
+  lf          | "\n"
+  cr_lf       | "\r\n"
+  cr          | "\r"
+  vertical    | "\u{b}"
+  page        | "\u{c}"
+  file        | "\u{1c}"
+  group       | "\u{1d}"
+  record      | "\u{1e}"
+  next_line   | "\u{85}"
+  line        | "\u{2028}"
+  paragraph   | "\u{2029}"
+}
+
+// The last grade's accent is one character where it's listed, and two where it's booked.
+table Name | listed: Str | booked: Str {
+  plain    | "a"         | "a"
+  keyword  | "booking"   | "BOOKING"
+  accented | "Caf\u{e9}" | "cafe\u{301}"
+}
+
+type Letters = List<u8> where it.size <= 8
+type Comment = absent | old_booking | letters(Letters)
+data Style { is_tabbed: Bool, comment: Comment, end: LineEnd }
+
+fn Style.line(self, words: [Text]) -> Text {
+  gap = if @is_tabbed { "\t " } else { " " }
+  comment = match @comment {
+    :absent => ""
+    :old_booking => " # booking 9 a 9%"
+    :letters(letters) => "#{letters.map(letter => "{Char(0xa0 + letter % 0x60)}").join("")}"
+  }
+
+  "{gap}{words.join(gap)}{comment}{@end.bytes}"
+}
+
+data Entry {
+  size: Count,
+  name: Name,
+  millionths: Int where 0 <= it <= 1_000_000,
+  times: Int where 1 <= it <= 30,
+  style: Style,
+}
+
+fn Entry.line(self) -> Text {
+  chance = "{@millionths / 10_000}.{(@millionths % 10_000).zero_pad(4)}%"
+  words: List<Text> = ["booking", "{@size}", @name.booked, chance]
+  @style.line(if @times == 1 { words } else { words + ["x{@times}"] })
+}
+
+// `:accented` is only listed once some of the bookings have been.
+fn written(entries: [Entry], style: Style) -> List<Text> {
+  heading = Name.all.map(name => style.line(["grade", name.listed, "{Int(name)}"]))
+  first_use = entries.find_where(entry => entry.name is :accented) else entries.size
+  bookings = entries.map(entry => entry.line())
+  heading[..2] + bookings[..first_use] + heading[2..] + bookings[first_use..]
+}
+
+test "every booking is read, however its line is written" (entries: List<Entry>, style: Style) {
+  night = parse(written(entries, style).join(""))
+  expect night.grades.size == 3
+  for at, name in Name.all {
+    grade = night.grades[at]
+    expect grade.name == name.listed and grade.rooms == at
+    expected = entries
+      .filter(entry => entry.name == name)
+      .flat_map(entry => List.filled(entry.times, (entry.size, Int(entry.millionths))))
+    expect grade.bookings.map(
+      booking => (booking.size, booking.chance.yes * 1_000_000 / booking.chance.ways())
+    ) == expected
+  }
+}
+
+test "a wrong line stops the run, wherever it is" (entries: List<Entry>, style: Style, place: u8) {
+  var file = written(entries, style)
+  at = Int(place) % (file.size + 1)
+  file.insert(at, style.line(["boking", "1", "a", "5%"]))
+  expect parse(file.join("")) fails :line(number, :unknown_line) and number == at + 1
+}
