@@ -1,6 +1,6 @@
 import ./night_file
 import ./odds { odds_of }
-import ./slow_model { Hotel }
+import ./slow_model { AnyChance, AnyHotel, Hotel, SmallHotel, percent }
 
 fn extras_for(text: Str, limit: Str, new_chance: Str) -> List<Int> {
   policy = Policy {
@@ -14,13 +14,26 @@ fn extras_for(text: Str, limit: Str, new_chance: Str) -> List<Int> {
 type Sixteenths = Int where 0 <= it <= 15
 type NewQuarters = Int where 1 <= it <= 4
 
+fn check_extras(hotel: Hotel, limit: Int, new_chance: Int) {
+  expect extras_for(hotel.file(), percent(limit), percent(new_chance))
+    == List.filled_by(hotel.rooms.size, grade => hotel.most_extra(grade, new_chance, limit))
+}
+
 test "each suggestion is the last that the slow model finds within the limit" (
-  hotel: Hotel,
+  hotel: SmallHotel,
   limit: Sixteenths,
   quarters: NewQuarters,
 ) {
-  extras = extras_for(hotel.file(), "{F64(limit) * 6.25}%", "{quarters * 25}%")
-  expect extras == [0, 1, 2].map(grade => hotel.most_extra(grade, quarters, limit))
+  check_extras(hotel.model(), limit * 62_500, quarters * 250_000)
+}
+
+test "the suggestions match for one to six grades, and any chances" (
+  hotel: AnyHotel,
+  limit: AnyChance,
+  new_chance: AnyChance,
+) {
+  set_time_limit(120s)
+  check_extras(hotel.model(), limit.as_limit(), new_chance.as_new_chance())
 }
 
 test "a risk that equals the limit is within it" {

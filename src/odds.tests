@@ -1,5 +1,5 @@
 import ./night_file
-import ./slow_model { Hotel }
+import ./slow_model { AnyHotel, Hotel, SmallHotel }
 
 fn Fraction.equals(self, numerator: Int, denominator: Int) -> Bool {
   @numerator.mul_int(denominator) == @denominator.mul_int(numerator)
@@ -7,10 +7,20 @@ fn Fraction.equals(self, numerator: Int, denominator: Int) -> Bool {
 
 fn odds_for(text: Str) -> Odds { odds_of(night_file.parse(text)) }
 
-test "the odds match a visit to every outcome" (hotel: Hotel) {
+fn Fraction.is_average(self, hotel: Hotel, score: fn(Int) -> Int) -> Bool {
+  @numerator.mul(hotel.all_ways()) == @denominator.mul(hotel.total(score))
+}
+
+fn check_odds(hotel: Hotel) {
   odds = odds_for(hotel.file())
-  expect odds.risk.equals(hotel.total(refused => min(refused, 1)), hotel.all_ways())
-  expect odds.rooms_refused.equals(hotel.total(refused => refused), hotel.all_ways())
+  expect odds.risk.is_average(hotel, refused => min(refused, 1))
+  expect odds.rooms_refused.is_average(hotel, refused => refused)
+}
+
+test "the odds match a visit to every outcome" (hotel: SmallHotel) { check_odds(hotel.model()) }
+
+test "the odds match for one to six grades, and any chances" (hotel: AnyHotel) {
+  check_odds(hotel.model())
 }
 
 test "a party of two isn't two parties of one" {
