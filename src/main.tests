@@ -1,5 +1,7 @@
 // These tests run the real main on a simulated machine.
 import server/scenarios { CommandResult, run_command }
+import ./slow_model { AnyChance, AnyHotel, Hotel, SmallHotel, million }
+import ./slow_report { Terms, expected_report }
 
 const inn = """
   grade standard 2
@@ -105,4 +107,76 @@ test "--exact prints every digit" with scenarios {
       "Expected compensation: 0.14697265625",
     ]
   })
+}
+
+fn first_lines(options: Str, night: Str) -> List<Text> {
+  run_command(options, input: night).stdout.lines()[..3].map(line => "{line}")
+}
+
+test "a risk that equals the limit is within it, and one that's just above is OVER" with scenarios {
+  (night, limit, ending) = each(
+    ("grade a 1\nbooking 1 a 50% x2", "25%", "25%, within"),
+    ("grade a 1\nbooking 1 a 50% x2", "24.9999%", "25%, OVER"),
+    ("grade a 1\nbooking 1 a 50%", "0%", "0%, within"),
+    // These risks are 10^-60, 25% + 7.5 * 10^-61 and 25% - 10^-12.
+    ("grade a 9\nbooking 1 a 0.0001% x10", "0%", "0.0001% (rounded up), OVER"),
+    ("grade a 9\nbooking 10 a 25%\nbooking 1 a 0.0001% x10", "25%", "25.0001% (rounded up), OVER"),
+    ("grade a 1\nbooking 1 a 49.9999%\nbooking 1 a 50.0001%", "25%", "25% (rounded up), within"),
+  )
+  with_tool(() => {
+    expect first_lines("--compensation 1 --limit {limit}", night)[0]
+      == "Chance of turning anyone away: {ending} the limit of {limit}"
+  })
+}
+
+test "an average that falls on a half goes up, and one that's just below goes down" with scenarios {
+  (chance, amount, rooms, owed) = each(
+    ("0.005%", "100", "0.0001", "0.01"),
+    ("0.0049%", "100", "0.0000", "0.00"),
+    ("0.025%", "100", "0.0003", "0.03"),  // Rounding to even would take these down.
+    ("99.995%", "100", "1.0000", "100.00"),
+    ("0.0049%", "1000000", "0.0000", "49.00"),  // The rooms aren't rounded before they're priced.
+    ("100%", "92233720368547758.07", "1.0000", "92233720368547758.07"),
+  )
+  with_tool(() => {
+    expect first_lines("--compensation {amount} --limit 5%", "grade a 0\nbooking 1 a {chance}")[1..]
+      == ["Expected rooms refused: {rooms}", "Expected compensation: {owed}"]
+  })
+}
+
+// A limit that's drawn freely would hardly ever meet the risk.
+type AnyLimit = anywhere(AnyChance) | just_below_risk | at_risk | just_above_risk
+data AnyTerms { limit: AnyLimit, new_chance: AnyChance, cents: u32, is_exact: Bool }
+
+fn check_report(hotel: Hotel, drawn: AnyTerms) {
+  (risk, _) = hotel.risk()
+  limit = match drawn.limit {
+    :anywhere(chance) => chance.millionths()
+    :just_below_risk => risk - 1
+    :at_risk => risk
+    :just_above_risk => risk + 1
+  }
+
+  chosen = Terms {
+    limit: limit.clamp(0, million - 1),
+    new_chance: drawn.new_chance.as_new_chance(),
+    cents: drawn.cents,
+    is_exact: drawn.is_exact,
+  }
+
+  stdout = expected_report(hotel, chosen)
+  with_tool(() => {
+    expect run_command(chosen.options(), input: hotel.file()) == CommandResult { stdout }
+  })
+}
+
+test "a small hotel's report is the slow model's" (hotel: SmallHotel, drawn: AnyTerms)
+    with scenarios {
+  set_time_limit(120s)
+  check_report(hotel.model(), drawn)
+}
+
+test "any hotel's report is the slow model's" (hotel: AnyHotel, drawn: AnyTerms) with scenarios {
+  set_time_limit(120s)
+  check_report(hotel.model(), drawn)
 }

@@ -115,6 +115,17 @@ pub fn Hotel.total(self, score: fn(Int) -> Int) -> Integer {
   total
 }
 
+// The risk in whole millionths, and whether it's a little more than that.
+pub fn Hotel.risk(self) -> (Int, Bool) {
+  bad_ways = @total(refused => min(refused, 1))
+  division =
+    bad_ways.mul_int(million).div_rem_floor(@all_ways()) else panic("there's at least one way")
+  (
+    division.quotient.to_int() else panic("it's at most a million"),
+    not division.remainder.is_zero(),
+  )
+}
+
 // Adds one-room bookings to a grade, one by one, until the risk would pass the limit.
 pub fn Hotel.most_extra(self, grade: Int, chance: Int, limit: Int) -> Int {
   outcomes = @outcomes()
