@@ -13,3 +13,5 @@ expect fraction(0, 1).exact_decimal() == "0"
 expect fraction(100, 1).exact_decimal() == "100"
 expect fraction(1, 1024).exact_decimal() == "0.0009765625"
 expect fraction(3126, 3125).exact_decimal() == "1.00032"
+expect fraction(1001, 100).short_decimal(1, :ceiling) == "10.1"
+expect fraction(1001, 100).short_decimal(1, :floor) == "10"

@@ -42,7 +42,7 @@ fn average(value: Fraction, rounded_places: Size, digits: Digits) -> Text {
 fn percent(risk: Fraction, digits: Digits) -> Text {
   hundredths = risk.times(100)
   if digits is :exact or hundredths.fits_in(places) { return "{hundredths.exact_decimal()}%" }
-  "{hundredths.decimal(places, :ceiling).without_trailing_zeros()}% (rounded up)"
+  "{hundredths.short_decimal(places, :ceiling)}% (rounded up)"
 }
 
 fn worst_case(night: Night) -> Text {
