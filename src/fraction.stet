@@ -2,7 +2,9 @@
 part proofs/fraction
 
 import big { Integer, is_rounded_quotient, power }
-import ./numeral { are_digits, is_exactly, is_numeral, is_rounded, places_in, units_in }
+import ./numeral {
+  are_digits, is_at_least, is_exactly, is_numeral, is_rounded, places_in, units_in,
+}
 
 pub data Fraction { numerator: Integer, denominator: Integer }
   where numerator.sign() >= 0, denominator.sign() > 0

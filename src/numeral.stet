@@ -25,6 +25,11 @@ pub spec fn is_exactly(text: [u8], part: Int, whole: Int) -> Bool {
   is_numeral(text) and units_in(text, places_in(text)) * whole == part * power(10, places_in(text))
 }
 
+// Whether `text` is `part / whole` or more.
+pub spec fn is_at_least(text: [u8], part: Int, whole: Int) -> Bool {
+  is_numeral(text) and units_in(text, places_in(text)) * whole >= part * power(10, places_in(text))
+}
+
 // Whether `text` is `part / whole`, rounded to so many places.
 pub spec fn is_rounded(text: [u8], part: Int, whole: Int, places: Int, rounding: Round) -> Bool {
   is_numeral(text)

@@ -1,8 +1,11 @@
 // Words the answers for the desk.
 import unicode
-import ./fraction { Fraction }
-import ./headroom { Policy, extra_bookings }
-import ./night { Night }
+import ./chance { Chance }
+import ./fraction { Fraction, rounding_up }
+import ./headroom { Policy, extra_bookings, is_within }
+import ./meaning { all_ways, total }
+import ./night { Night, steps_of }
+import ./numeral { is_at_least, is_exactly, is_rounded, places_in }
 import ./odds { odds_of }
 import ./outcome
 
@@ -13,7 +16,56 @@ pub type Compensation = Money where it >= 0
 
 pub type Digits = rounded | exact
 
+// The risk is `bad_ways` out of `ways`. It's printed exactly, or else it says that it's rounded up.
+spec fn shows_risk(text: [u8], bad_ways: Int, ways: Int, digits: Digits) -> Bool {
+  (number, note) = text.cut('%')
+  if note is some(rest) and rest == " (rounded up)" {
+    digits is :rounded
+      and is_rounded(number, 100 * bad_ways, ways, 4, :ceiling)
+      and not is_exactly(number, 100 * bad_ways, ways)
+  } else {
+    text == number + "%" and is_exactly(number, 100 * bad_ways, ways)
+  }
+}
+
+spec fn shows_average(text: [u8], part: Int, whole: Int, decimals: Int, digits: Digits) -> Bool {
+  match digits {
+    :rounded => is_rounded(text, part, whole, decimals, :half_up) and places_in(text) == decimals
+    :exact => is_exactly(text, part, whole)
+  }
+}
+
+// Whether `text` begins with the true risk, verdict, expected rooms refused and compensation.
+pub spec fn tells_odds(
+  text: [u8],
+  night: Night,
+  compensation: Compensation,
+  limit: Chance,
+  digits: Digits,
+) -> Bool {
+  steps = steps_of(night.grades)
+  ways = all_ways(steps)
+  verdict = if is_within(steps, limit) { "within" } else { "OVER" }
+  any risk: Text, rooms: Text, owed: Text {
+    text.starts_with(
+      "Chance of turning anyone away: {risk}, {verdict} the limit of {limit}\n"
+        + "Expected rooms refused: {rooms}\nExpected compensation: {owed}\n"
+    )
+      and shows_risk(risk, total(steps, :anyone_refused), ways, digits)
+      and shows_average(rooms, total(steps, :rooms_refused), ways, 4, digits)
+      and shows_average(
+        owed,
+        total(steps, :rooms_refused) * compensation.units,
+        ways * 100,
+        2,
+        digits,
+      )
+  }
+}
+
 pub fn report(night: Night, compensation: Compensation, policy: Policy, digits: Digits) -> Text {
+  claim tells_odds(result, night, compensation, policy.limit, digits)
+
   odds = odds_of(night)
   is_within_limit = policy.limit.is_at_least(odds.risk.numerator, odds.risk.denominator)
   verdict = if is_within_limit { "within" } else { "OVER" }
@@ -32,6 +84,14 @@ pub fn report(night: Night, compensation: Compensation, policy: Policy, digits: 
 }
 
 fn average(value: Fraction, rounded_places: Size, digits: Digits) -> Text {
+  claim shows_average(
+    result,
+    value.numerator.value(),
+    value.denominator.value(),
+    rounded_places,
+    digits,
+  )
+
   match digits {
     :rounded => value.decimal(rounded_places, :half_up)
     :exact => value.exact_decimal()
@@ -40,9 +100,16 @@ fn average(value: Fraction, rounded_places: Size, digits: Digits) -> Text {
 
 // A risk is rounded up, so that it never looks smaller than it is.
 fn percent(risk: Fraction, digits: Digits) -> Text {
+  claim shows_risk(result, risk.numerator.value(), risk.denominator.value(), digits)
+
+  // The desk is never told of less risk than there is.
+  claim is_at_least(result.bytes.cut('%').0, 100 * risk.numerator.value(), risk.denominator.value())
+
   hundredths = risk.times(100)
   if digits is :exact or hundredths.fits_in(places) { return "{hundredths.exact_decimal()}%" }
-  "{hundredths.short_decimal(places, :ceiling)}% (rounded up)"
+  number = hundredths.short_decimal(places, :ceiling)
+  proof rounding_up(number, hundredths.numerator.value(), hundredths.denominator.value(), places)
+  "{number}% (rounded up)"
 }
 
 fn worst_case(night: Night) -> Text {

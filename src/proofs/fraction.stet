@@ -43,3 +43,15 @@ proof fn nothing_was_rounded(text: [u8], part: Int, whole: Int, places: Int) {
   powers_multiply(places_in(text), places)
   prove units_in(text, places) * whole == part * power(10, places)
 }
+
+// A number that's rounded up is never too small, and is exact only if the fraction fits.
+pub proof fn rounding_up(text: [u8], part: Int, whole: Int, places: Int) {
+  require whole > 0, is_rounded(text, part, whole, places, :ceiling)
+  claim is_at_least(text, part, whole)
+  claim if is_exactly(text, part, whole) { (part * power(10, places)) % whole == 0 }
+
+  powers_multiply(places_in(text), places)
+  prove if is_exactly(text, part, whole) {
+    units_in(text, places) * whole == part * power(10, places)
+  }
+}
