@@ -11,7 +11,7 @@ import ./chance { Chance }
 import ./meaning {
   all_ways, all_ways_multiply, every_way_counts_once, only_waiting_matters, total, total_from,
 }
-import ./night { Booking, Night, Step, grade_steps, steps_of }
+import ./night { Booking, Grade, Night, Step, grade_steps, steps_of }
 import ./odds { count_all_ways }
 import ./outcome { supply }
 import ./overflow {
@@ -54,6 +54,9 @@ pub fn extra_bookings(night: Night, policy: Policy) -> List<Int> {
     is_most(most, steps_of(night.grades[..at]), steps_of(night.grades[at..]), policy)
   }
 
+  // A desk that's already over its limit is never told to sell more.
+  claim is_within(night.steps(), policy.limit) or every most in result { most == 0 }
+
   passed_up = overflow_into_each_grade(night)
   night_ways = count_all_ways(night.steps())
   var extras = List.filled(night.grades.size, 0)
@@ -70,6 +73,12 @@ pub fn extra_bookings(night: Night, policy: Policy) -> List<Int> {
     joined = safety.join(passed_up[at])
     extras[at] = most_bookings(joined, night_ways, policy)
     proof search_is_enough(policy, extras[at], joined, below, above)
+  }
+
+  prove every at, most in extras {
+    most == 0 or is_within(steps_of(night.grades), policy.limit)
+  } by {
+    no_room_when_over(policy, most, night.grades, at)
   }
 
   extras

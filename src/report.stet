@@ -2,9 +2,9 @@
 import unicode
 import ./chance { Chance }
 import ./fraction { Fraction, rounding_up }
-import ./headroom { Policy, extra_bookings, is_within }
+import ./headroom { Policy, extra_bookings, is_most, is_within }
 import ./meaning { all_ways, total }
-import ./night { Night, steps_of }
+import ./night { Grade, Night, steps_of }
 import ./numeral { is_at_least, is_exactly, is_rounded, places_in }
 import ./odds { odds_of }
 import ./outcome
@@ -76,7 +76,7 @@ pub fn report(night: Night, compensation: Compensation, policy: Policy, digits: 
     Expected compensation: {average(owed, 2, digits)}
     If everyone arrives: {worst_case(night)}
 
-    {grade_table(night, extra_bookings(night, policy))}
+    {unicode.format_table(grade_rows(night, policy), [:left, :right, :right, :right])}
     Each extra booking is for one room, and shows up with a chance of {policy.new_chance}.
     A grade's number holds only if no other grade takes any.
 
@@ -118,11 +118,27 @@ fn worst_case(night: Night) -> Text {
   "{tally.demanded} {rooms} demanded, {tally.filled} filled, {tally.refused} refused"
 }
 
-fn grade_table(night: Night, extras: [Int]) -> Text {
+// Whether `row` has this grade's name and numbers, and the most extra bookings that it can take.
+spec fn is_row_for(row: [Text], grades: [Grade], at: Int, policy: Policy) -> Bool {
+  require 0 <= at < grades.size
+
+  row.size == 4
+    and row[0] == grades[at].name
+    and parsed_int(row[1]) == Int(grades[at].rooms)
+    and parsed_int(row[2]) == grades[at].bookings.sum(booking => booking.size)
+    and parsed_int(row[3]) is some(most)
+    and is_most(most, steps_of(grades[..at]), steps_of(grades[at..]), policy)
+}
+
+fn grade_rows(night: Night, policy: Policy) -> List<List<Text>> {
+  claim result.size == night.grades.size + 1
+  claim every at in 0..night.grades.size { is_row_for(result[at + 1], night.grades, at, policy) }
+
+  extras = extra_bookings(night, policy)
   var rows: List<List<Text>> = [["Grade", "Rooms", "Rooms booked", "Extra bookings"]]
   for at, grade in night.grades {
     rows.push([grade.name, "{grade.rooms}", "{grade.rooms_booked()}", "{extras[at]}"])
   }
 
-  unicode.format_table(rows, [:left, :right, :right, :right])
+  rows
 }

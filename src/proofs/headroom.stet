@@ -181,3 +181,14 @@ proof fn search_is_enough(
     }
   }
 }
+
+proof fn no_room_when_over(policy: Policy, most: Int, grades: [Grade], at: Int) {
+  require 0 <= at <= grades.size
+  require is_most(most, steps_of(grades[..at]), steps_of(grades[at..]), policy)
+  claim most == 0 or is_within(steps_of(grades), policy.limit)
+
+  below = steps_of(grades[..at])
+  above = steps_of(grades[at..])
+  prove below + singles(0, policy.new_chance) + above == steps_of(grades)
+  if most > 0 { one_fewer_is_within(policy, below, above, 1) }
+}
