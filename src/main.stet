@@ -33,6 +33,21 @@ fn stop(exit_code: u8, message: Str) -> u8 {
 }
 
 fn main() -> u8 {
+  // A night with a mistake gets no report.
+  claim if night_file.parse failed _ { result == 1 and io.with_stdout never called }
+
+  // Success means that the report was printed, for the input and the options that were read.
+  claim result != 0 or cli.report called or any cli.read<Options>(_, _, _, _, _) returned options {
+    any io.Reader.read_all(_, _) returned input {
+      io.printed() == report(
+        night_file.parse(input),
+        options.compensation,
+        Policy { limit: options.limit, new_chance: options.new_chance },
+        if options.exact { :exact } else { :rounded },
+      )
+    }
+  }
+
   options = cli.read<Options>("overbook") catch e { return cli.report(e) }
   input = io.reader_or_stdin(options.file?.path()).read_all() catch e { return stop(2, "{e}") }
   night = night_file.parse(input) catch invalid { return stop(1, invalid.message()) }

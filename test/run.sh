@@ -13,3 +13,11 @@ echo 'grade standard two' | "$PROGRAM" --compensation 80 --limit 20% > out 2> er
 test "$code" = 1
 test ! -s out
 grep -q '^overbook: line 1: ' err
+
+# A report that can't be written isn't a success.
+if [ -c /dev/full ]; then
+  code=0
+  "$PROGRAM" night --compensation 80 --limit 20% > /dev/full 2> err || code=$?
+  test "$code" = 3
+  grep -q '^overbook: the output is incomplete: ' err
+fi
