@@ -82,7 +82,6 @@ fn write(units: Integer, places: Size, least_places: Size) -> Text {
   point = digits.size - places
   var end = digits.size
   while end > point + least_places and digits[end - 1] == '0' {
-    invariant point + least_places <= end <= digits.size
     invariant value_of_digits(digits.bytes[..end], 10) * power(10, digits.size - end)
       == units.value()
 

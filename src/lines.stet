@@ -40,12 +40,15 @@ pub fn split(input: [u8]) -> List<[u8]> {
 
   var lines = List<[u8]>(), start = 0, at = 0
   while at < input.size {
-    invariant 0 <= start <= at <= input.size
+    // Wherever the current line ends, the lines account for all the input up to there.
     invariant every end in start..=input.size {
       is_made_of(input[..end], lines + [input[start..end]])
     }
 
+    // The finished lines hold no line end,
     invariant every line in lines { has_no_line_end(line) }
+
+    // and none begins in the current one.
     invariant every from in start..at { line_end_size(input[from..]) == 0 }
 
     size = line_end_size(input[at..])

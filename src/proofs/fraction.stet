@@ -17,7 +17,6 @@ proof fn padding_keeps_value(number: Int, width: Int) {
   claim are_digits(decimal(number).pad_start(width, '0'))
   claim value_of_digits(decimal(number).pad_start(width, '0'), 10) == number
 
-  decimal_back(number)
   leading_zeros_add_nothing(width - decimal(number).char_count(), decimal(number))
 }
 
@@ -41,7 +40,6 @@ proof fn nothing_was_rounded(text: [u8], part: Int, whole: Int, places: Int) {
   claim is_exactly(text, part, whole)
 
   powers_multiply(places_in(text), places)
-  prove units_in(text, places) * whole == part * power(10, places)
 }
 
 // A number that's rounded up is never too small, and is exact only if the fraction fits.
@@ -51,7 +49,4 @@ pub proof fn rounding_up(text: [u8], part: Int, whole: Int, places: Int) {
   claim if is_exactly(text, part, whole) { (part * power(10, places)) % whole == 0 }
 
   powers_multiply(places_in(text), places)
-  prove if is_exactly(text, part, whole) {
-    units_in(text, places) * whole == part * power(10, places)
-  }
 }

@@ -189,6 +189,5 @@ proof fn no_room_when_over(policy: Policy, most: Int, grades: [Grade], at: Int) 
 
   below = steps_of(grades[..at])
   above = steps_of(grades[at..])
-  prove below + singles(0, policy.new_chance) + above == steps_of(grades)
   if most > 0 { one_fewer_is_within(policy, below, above, 1) }
 }
