@@ -24,9 +24,12 @@ SPEC.md is silent on these. Each has the answer that the program follows for now
 5. If I take the extra bookings suggested for a grade, my risk stays within my limit. One more would
    put it over.
 6. A line that can't be understood stops the run. No booking is silently left out.
+7. The report never shows me less risk than I have, and says "within" only if the exact risk is.
 
 ## Other rules
 - A risk that exactly equals the limit is within it.
 - If the risk is already over the limit, the report says OVER, and every grade can take 0 more.
 - A line, and so a comment, ends at LF, CR, CR LF, a vertical tab, a form feed, U+001C to U+001E,
   U+0085, U+2028 or U+2029. Each counts as one line in a message.
+- A comment needn't be UTF-8.
+- An average that falls exactly on a half is rounded up.

@@ -57,18 +57,49 @@ hotel of 1,000 rooms takes under a second, 2,000 a few seconds, and 7,000 about 
 `--new-chance` of 0.01% can suggest millions of bookings, which is slow too.
 
 ## What's proved
-These hold for any night that has been read, whenever the calculation finishes.
+These hold for any input, whenever the run finishes.
+
+**Reading the night**
+- Splitting the input into lines drops nothing but line ends, and leaves none inside a line, so a
+  comment can't hide the next line (`lines.split`). NOTES.md lists the line ends.
+- A night is accepted exactly when it has a grade and every line is understood. It then has just the
+  grades that are listed, in order, each with all the bookings that name it. A message about a line
+  gives the number of the first wrong one (`parse`).
+- A chance is exactly the percentage that was written (`Chance.read`).
+
+**The odds**
 - The risk and the expected rooms refused are exactly the averages over every outcome, in which each
   party arrives or cancels as a whole (`odds_of`).
 - In every outcome, rooms demanded equal rooms filled plus rooms refused (`place`).
 - A spare room never makes up for a shortfall in a better grade, and the rooms refused are no more
   than a real shortfall (`nobody_moves_down`, `nobody_is_refused_needlessly`).
 - A grade's suggested extra bookings, or any smaller number from 1 up, keep the exact risk within
-  the limit. Any larger number puts it over (`extra_bookings`).
+  the limit. Any larger number puts it over. If it's over already, every suggestion is 0
+  (`extra_bookings`).
+
+**The report,** down to the digits of its first three lines (`report`)
+- The printed risk is never below the true one. It's either exact, or the next 0.0001% above and
+  marked "(rounded up)" (`percent`).
+- It says "within" if the exact risk is at most the limit, and otherwise "OVER".
+- The expected compensation is the exact expected rooms refused times the amount. Each of the two is
+  rounded once, to the nearest, and a half goes up. With `--exact`, nothing is rounded.
+- Each row that's made for the table has its own grade's numbers and suggestion (`grade_rows`).
+  Putting the rows in the report is only tested.
+- The command prints this report, for the input and the options that it read. A night with a mistake
+  gets exit code 1 and no report (`main`).
 
 ## What's only tested
-- Reading the night, the chances and the options.
-- Multiplying the expected rooms refused by the compensation, rounding, and printing the report.
-- That the proofs' account of a night matches SPEC.md. The odds and the suggestions are compared
-  with a slow model, which visits each outcome and hands out the rooms one at a time.
-- That a run finishes. Overflow and indexes are checked as it runs, where they aren't proved safe.
+- That the proofs' account of a night matches SPEC.md. The whole printed report is compared with a
+  slow model's, which visits each outcome and hands out the rooms one at a time. Its hotels have up
+  to 6 grades of 12 rooms and 7 parties at any chances, and its new chance is 20% or more. Larger
+  hotels and lower new chances have only fixed examples.
+- Which spellings are the same grade's name. The proof and the code ask the same library function.
+- Reading the options, choosing the file or standard input, the wording of messages, and the other
+  exit codes.
+- The rest of the report: the limit and the new chance as they're printed back, the wording of "If
+  everyone arrives", the table's layout, and that an exact number has no needless zeros.
+- That a run finishes.
+
+## What's checked as it runs
+- That a number which is printed in full has a last digit. If it didn't, the run would stop.
+- Overflow and indexes, where they aren't proved safe.
