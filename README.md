@@ -85,8 +85,8 @@ These hold for any input, whenever the run finishes.
   rounded once, to the nearest, and a half goes up. With `--exact`, nothing is rounded.
 - Each row that's made for the table has its own grade's numbers and suggestion (`grade_rows`).
   Putting the rows in the report is only tested.
-- The command prints this report, for the input and the options that it read. A night with a mistake
-  gets exit code 1 and no report (`main`).
+- Once the command has read its options and its input, it prints this report for them, unless the
+  output fails. A night with a mistake gets exit code 1 and no report (`main`).
 
 ## What's only tested
 - That the proofs' account of a night matches SPEC.md. The whole printed report is compared with a
@@ -94,8 +94,8 @@ These hold for any input, whenever the run finishes.
   to 6 grades of 12 rooms and 7 parties at any chances, and its new chance is 20% or more. Larger
   hotels and lower new chances have only fixed examples.
 - Which spellings are the same grade's name. The proof and the code ask the same library function.
-- Reading the options, choosing the file or standard input, the wording of messages, and the other
-  exit codes.
+- Reading the options and the file or standard input, the wording of messages, and exit codes 2
+  and 3.
 - The rest of the report: the limit and the new chance as they're printed back, the wording of "If
   everyone arrives", the table's layout, and that an exact number has no needless zeros.
 - That a run finishes.

@@ -36,6 +36,10 @@ fn main() -> u8 {
   // A night with a mistake gets no report.
   claim if night_file.parse failed _ { result == 1 and io.with_stdout never called }
 
+  // Any other night gets one, unless it can't be written.
+  claim after night_file.parse(_) returned _ { io.with_stdout called }
+  claim if io.with_stdout returned _ { result == 0 }
+
   // Success means that the report was printed, for the input and the options that were read.
   claim result != 0 or cli.report called or any cli.read<Options>(_, _, _, _, _) returned options {
     any io.Reader.read_all(_, _) returned input {

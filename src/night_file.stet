@@ -83,6 +83,10 @@ pub fn parse(input: [u8]) -> Night {
 }
 
 fn lines_of(input: [u8]) -> List<[u8]> {
+  // Only a byte-order mark is skipped.
+  claim result
+    == lines.split(if input.starts_with([0xef, 0xbb, 0xbf]) { input[3..] } else { input })
+
   lines.split(input.strip_prefix(byte_order_mark) else input)
 }
 
