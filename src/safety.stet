@@ -23,7 +23,6 @@ pub fn Safety.prepend(edit self, earlier: [Step]) {
 
   for step in reverse earlier {
     proof zero_past_end(@ways, @steps)
-    prove ([step] + @steps)[1..] == @steps
     @ways = match step {
       :party(booking) => before_party(@ways, booking)
       :rooms(rooms) => before_rooms(@ways, rooms)

@@ -1,23 +1,10 @@
 // Why the digits that are written read back as the number.
 part of fraction
 
-proof fn leading_zeros_add_nothing(zeros: Int, digits: [u8]) {
-  decreases (digits.size, zeros)
-  claim value_of_digits(repeated_byte('0', zeros) + digits, 10) == value_of_digits(digits, 10)
-
-  if digits.size > 0 {
-    leading_zeros_add_nothing(zeros, digits[..digits.size - 1])
-  } else if zeros > 0 {
-    leading_zeros_add_nothing(zeros - 1, digits)
-  }
-}
-
 proof fn padding_keeps_value(number: Int, width: Int) {
   require number >= 0
   claim are_digits(decimal(number).pad_start(width, '0'))
   claim value_of_digits(decimal(number).pad_start(width, '0'), 10) == number
-
-  leading_zeros_add_nothing(width - decimal(number).char_count(), decimal(number))
 }
 
 proof fn reads_back(before: [u8], after: [u8], places: Int) {
