@@ -75,6 +75,14 @@ test "compensation must be given, in whole cents, and can't be negative" with sc
   })
 }
 
+test "1.500, which many people write for 1500, isn't taken for 1.50" with scenarios {
+  with_tool(() => {
+    refused = run_command("inn --limit 5% --compensation 1.500")
+    expect refused.exit_code == 2 and refused.stdout == ""
+    expect refused.stderr.contains("--compensation")
+  })
+}
+
 test "extra bookings are taken to be certain unless the desk says otherwise" with scenarios {
   with_tool(() => {
     stdout = run_command("--compensation 1 --limit 99%", input: "grade a 7").stdout
