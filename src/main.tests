@@ -83,6 +83,24 @@ test "1.500, which many people write for 1500, isn't taken for 1.50" with scenar
   })
 }
 
+data AnyAmount { whole: u32, cents: Int where 0 <= it <= 99, places: Int where 0 <= it <= 6 }
+
+test "an amount is priced as it's written, or refused if it has over two places" (drawn: AnyAmount)
+    with scenarios {
+  AnyAmount { whole, cents, places } = drawn
+  decimals = cents.zero_pad(2).pad_end(6, '0')[..places]
+  amount = if places == 0 { "{whole}" } else { "{whole}.{decimals}" }
+  with_tool(() => {
+    // One room is sure to be refused, so what's owed is the amount itself.
+    run = run_command("--limit 5% --compensation {amount}", input: "grade a 0\nbooking 1 a 100%")
+    if places <= 2 {
+      expect run.stdout.lines()[2] == "Expected compensation: {whole}.{decimals.pad_end(2, '0')}"
+    } else {
+      expect run.exit_code == 2 and run.stdout == ""
+    }
+  })
+}
+
 test "extra bookings are taken to be certain unless the desk says otherwise" with scenarios {
   with_tool(() => {
     stdout = run_command("--compensation 1 --limit 99%", input: "grade a 7").stdout
