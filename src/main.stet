@@ -3,9 +3,10 @@ import cli
 import io
 import system
 import ./chance
+import ./compensation { Compensation }
 import ./headroom { Limit, NewChance, Policy }
 import ./night_file
-import ./report { Compensation, report }
+import ./report { report }
 
 // Works out the chance that a hotel has to turn guests away on one night.
 //
@@ -15,7 +16,8 @@ import ./report { Compensation, report }
 //     booking SIZE GRADE CHANCE [xTIMES]
 data Options {
   file: cli.FileOrDash?,
-  compensation: Compensation,  // what the hotel pays for each room that it refuses
+  // what the hotel pays for each room that it refuses, such as 1500 or 99.50
+  compensation: Compensation,
   limit: Limit,  // the highest chance of turning anyone away that the desk accepts, such as 5%
   new_chance: NewChance = chance.certain,  // the chance that an extra booking shows up
   exact: Bool,  // print every digit, and round nothing

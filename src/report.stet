@@ -1,6 +1,7 @@
 // Words the answers for the desk.
 import unicode
 import ./chance { Chance }
+import ./compensation { Compensation }
 import ./fraction { Fraction, rounding_up }
 import ./headroom { Policy, extra_bookings, is_most, is_within }
 import ./meaning { all_ways, total }
@@ -10,9 +11,6 @@ import ./odds { odds_of }
 import ./outcome
 
 const places = 4
-
-pub type Money = Decimal(2)
-pub type Compensation = Money where it >= 0
 
 pub type Digits = rounded | exact
 
@@ -55,7 +53,7 @@ pub spec fn tells_odds(
       and shows_average(rooms, total(steps, :rooms_refused), ways, 4, digits)
       and shows_average(
         owed,
-        total(steps, :rooms_refused) * compensation.units,
+        total(steps, :rooms_refused) * compensation.cents,
         ways * 100,
         2,
         digits,
@@ -69,7 +67,7 @@ pub fn report(night: Night, compensation: Compensation, policy: Policy, digits: 
   odds = odds_of(night)
   is_within_limit = policy.limit.is_at_least(odds.risk.numerator, odds.risk.denominator)
   verdict = if is_within_limit { "within" } else { "OVER" }
-  owed = odds.rooms_refused.times(compensation.units, 100)
+  owed = odds.rooms_refused.times(compensation.cents, 100)
   """
     Chance of turning anyone away: {percent(odds.risk, digits)}, {verdict} the limit of {policy.limit}
     Expected rooms refused: {average(odds.rooms_refused, places, digits)}
