@@ -1,5 +1,6 @@
 // A chance, as the desk writes it and as the arithmetic uses it.
 import big { Integer }
+import decimal
 
 type Percent = Decimal(4)
 
@@ -47,13 +48,8 @@ pub Chance is Shown, FromText {
   }
 }
 
-spec fn millionths_in(text: Str) -> Int? {
-  if text.strip_suffix("%") is some(number) and Percent.read(number) is some(percent) {
-    percent.units
-  } else {
-    none
-  }
-}
+// This doesn't use Percent, so that a change to its places can't change the claims too.
+spec fn millionths_in(text: Str) -> Int? { decimal.read(try text.strip_suffix("%"), 4) }
 
 fn from_units(units: Ways) -> Chance {
   claim result.yes * certain_units == units * (result.yes + result.no)

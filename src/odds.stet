@@ -2,14 +2,15 @@
 import big { Integer }
 import ./fraction { Fraction }
 import ./meaning { all_ways, only_waiting_matters, total }
-import ./night { Night, Step }
+import ./night { Night, Step, steps_of }
 import ./overflow { Overflow, mix, stands_in, values }
 
 pub data Odds { risk: Fraction, rooms_refused: Fraction }
 
 pub fn odds_of(night: Night) -> Odds {
-  claim result.risk.is_ratio(total(night.steps(), :anyone_refused), all_ways(night.steps()))
-  claim result.rooms_refused.is_ratio(total(night.steps(), :rooms_refused), all_ways(night.steps()))
+  spec night_steps = steps_of(night.grades)
+  claim result.risk.is_ratio(total(night_steps, :anyone_refused), all_ways(night_steps))
+  claim result.rooms_refused.is_ratio(total(night_steps, :rooms_refused), all_ways(night_steps))
 
   steps = night.steps()
   var overflow = Overflow()

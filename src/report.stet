@@ -33,7 +33,7 @@ spec fn shows_average(text: [u8], part: Int, whole: Int, decimals: Int, digits: 
   }
 }
 
-// Whether `text` begins with the true risk, verdict, expected rooms refused and compensation.
+// Whether `text` gives the true risk, verdict, expected rooms refused and compensation.
 pub spec fn tells_odds(
   text: [u8],
   night: Night,
@@ -45,10 +45,9 @@ pub spec fn tells_odds(
   ways = all_ways(steps)
   verdict = if is_within(steps, limit) { "within" } else { "OVER" }
   any risk: Text, rooms: Text, owed: Text {
-    text.starts_with(
-      "Chance of turning anyone away: {risk}, {verdict} the limit of {limit}\n"
-        + "Expected rooms refused: {rooms}\nExpected compensation: {owed}\n"
-    )
+    text
+        == "Chance of turning anyone away: {risk}, {verdict} the limit of {limit}\n"
+          + "Expected rooms refused: {rooms}\nExpected compensation: {owed}\n"
       and shows_risk(risk, total(steps, :anyone_refused), ways, digits)
       and shows_average(rooms, total(steps, :rooms_refused), ways, 4, digits)
       and shows_average(
@@ -62,21 +61,33 @@ pub spec fn tells_odds(
 }
 
 pub fn report(night: Night, compensation: Compensation, policy: Policy, digits: Digits) -> Text {
-  claim tells_odds(result, night, compensation, policy.limit, digits)
+  claim any start: Text {
+    result.starts_with(start) and tells_odds(start, night, compensation, policy.limit, digits)
+  }
 
-  odds = odds_of(night)
-  is_within_limit = policy.limit.is_at_least(odds.risk.numerator, odds.risk.denominator)
-  verdict = if is_within_limit { "within" } else { "OVER" }
-  owed = odds.rooms_refused.times(compensation.cents, 100)
-  """
-    Chance of turning anyone away: {percent(odds.risk, digits)}, {verdict} the limit of {policy.limit}
-    Expected rooms refused: {average(odds.rooms_refused, places, digits)}
-    Expected compensation: {average(owed, 2, digits)}
+  odds_lines(night, compensation, policy.limit, digits) + """
     If everyone arrives: {worst_case(night)}
 
     {unicode.format_table(grade_rows(night, policy), [:left, :right, :right, :right])}
     Each extra booking is for one room, and shows up with a chance of {policy.new_chance}.
     A grade's number holds only if no other grade takes any.
+
+    """
+}
+
+fn odds_lines(night: Night, compensation: Compensation, limit: Chance, digits: Digits) -> Text {
+  claim tells_odds(result, night, compensation, limit, digits)
+
+  odds = odds_of(night)
+  is_within_limit = limit.is_at_least(odds.risk.numerator, odds.risk.denominator)
+  verdict = if is_within_limit { "within" } else { "OVER" }
+  risk = percent(odds.risk, digits)
+  rooms = average(odds.rooms_refused, places, digits)
+  owed = average(odds.rooms_refused.times(compensation.cents, 100), 2, digits)
+  """
+    Chance of turning anyone away: {risk}, {verdict} the limit of {limit}
+    Expected rooms refused: {rooms}
+    Expected compensation: {owed}
 
     """
 }
