@@ -42,7 +42,7 @@ repeats go up to 100,000. With no file, or with `-`, the night is read from stan
 | Option | Meaning |
 |-|-|
 | `--limit CHANCE` | The highest risk that the desk accepts, below 100%. Required. |
-| `--compensation AMOUNT` | What each refused room costs, with up to 2 decimal places. Required. |
+| `--compensation AMOUNT` | What each refused room costs, with up to 2 decimal places and no thousands separator. Required. |
 | `--new-chance CHANCE` | The chance that an extra booking shows up, above 0%. The default is 100%. |
 | `--exact` | Print every digit. Otherwise the risk is rounded up, and averages go to the nearest. |
 
@@ -65,7 +65,8 @@ These hold for any input, whenever the run finishes.
 - A night is accepted exactly when it has a grade and every line is understood. It then has just the
   grades that are listed, in order, each with all the bookings that name it. A message about a line
   gives the number of the first wrong one (`parse`).
-- A chance is exactly the percentage that was written (`Chance.read`).
+- A chance is exactly the percentage that was written, and the compensation is exactly the amount
+  (`Chance.read`, `Compensation.read`).
 
 **The odds**
 - The risk and the expected rooms refused are exactly the averages over every outcome, in which each
@@ -77,14 +78,14 @@ These hold for any input, whenever the run finishes.
   the limit. Any larger number puts it over. If it's over already, every suggestion is 0
   (`extra_bookings`).
 
-**The report,** down to the digits of its first three lines (`report`)
+**The report,** down to its printed digits (`report`)
 - The printed risk is never below the true one. It's either exact, or the next 0.0001% above and
   marked "(rounded up)" (`percent`).
 - It says "within" if the exact risk is at most the limit, and otherwise "OVER".
 - The expected compensation is the exact expected rooms refused times the amount. Each of the two is
   rounded once, to the nearest, and a half goes up. With `--exact`, nothing is rounded.
-- Each row that's made for the table has its own grade's numbers and suggestion (`grade_rows`).
-  Putting the rows in the report is only tested.
+- "If everyone arrives" has the true rooms demanded, filled and refused.
+- The table has a row for each grade, with its own numbers and suggestion.
 - Once the command has read its options and its input, it prints this report for them, unless the
   output fails. A night with a mistake gets exit code 1 and no report (`main`).
 
@@ -94,10 +95,11 @@ These hold for any input, whenever the run finishes.
   to 6 grades of 12 rooms and 7 parties at any chances, and its new chance is 20% or more. Larger
   hotels and lower new chances have only fixed examples.
 - Which spellings are the same grade's name. The proof and the code ask the same library function.
-- Reading the options and the file or standard input, the wording of messages, and exit codes 2
-  and 3.
-- The rest of the report: the limit and the new chance as they're printed back, the wording of "If
-  everyone arrives", the table's layout, and that an exact number has no needless zeros.
+- Reading the options (such as which amounts are refused) and the file or standard input, the
+  wording of messages, and exit codes 2 and 3.
+- The rest of the report: the limit and the new chance as they're printed back, the table's
+  headings and layout, the fixed wording after the third line, and that an exact number has no
+  needless zeros.
 - That a run finishes.
 
 ## What's checked as it runs

@@ -11,6 +11,7 @@ import ./odds { odds_of }
 import ./outcome
 
 const places = 4
+const alignments: [unicode.Align] = [:left, :right, :right, :right]
 
 pub type Digits = rounded | exact
 
@@ -61,15 +62,27 @@ pub spec fn tells_odds(
 }
 
 pub fn report(night: Night, compensation: Compensation, policy: Policy, digits: Digits) -> Text {
-  claim any start: Text {
-    result.starts_with(start) and tells_odds(start, night, compensation, policy.limit, digits)
+  claim any odds: Text, full_house: Text, rows: List<List<Text>> {
+    result == laid_out(odds, full_house, rows, policy.new_chance)
+      and tells_odds(odds, night, compensation, policy.limit, digits)
+      and tells_worst_case(full_house, night)
+      and are_rows_for(rows, night.grades, policy)
   }
 
-  odds_lines(night, compensation, policy.limit, digits) + """
-    If everyone arrives: {worst_case(night)}
+  odds = odds_lines(night, compensation, policy.limit, digits)
+  laid_out(odds, worst_case(night), grade_rows(night, policy), policy.new_chance)
+}
 
-    {unicode.format_table(grade_rows(night, policy), [:left, :right, :right, :right])}
-    Each extra booking is for one room, and shows up with a chance of {policy.new_chance}.
+fn laid_out(odds: Str, full_house: Str, rows: [List<Text>], new_chance: Chance) -> Text {
+  claim result.starts_with(odds)
+  claim result.contains(full_house)
+  claim result.contains(unicode.format_table(rows, alignments))
+
+  """
+    {odds}If everyone arrives: {full_house}
+
+    {unicode.format_table(rows, alignments)}
+    Each extra booking is for one room, and shows up with a chance of {new_chance}.
     A grade's number holds only if no other grade takes any.
 
     """
@@ -121,7 +134,17 @@ fn percent(risk: Fraction, digits: Digits) -> Text {
   "{number}% (rounded up)"
 }
 
+// Whether `text` gives the true rooms demanded, filled and refused if no party cancels.
+spec fn tells_worst_case(text: [u8], night: Night) -> Bool {
+  demanded = outcome.demand(steps_of(night.grades))
+  refused = outcome.refused(steps_of(night.grades))
+  rooms = if demanded == 1 { "room" } else { "rooms" }
+  text == "{demanded} {rooms} demanded, {demanded - refused} filled, {refused} refused"
+}
+
 fn worst_case(night: Night) -> Text {
+  claim tells_worst_case(result, night)
+
   tally = outcome.place(night.steps())
   rooms = if tally.demanded == 1 { "room" } else { "rooms" }
   "{tally.demanded} {rooms} demanded, {tally.filled} filled, {tally.refused} refused"
@@ -139,9 +162,14 @@ spec fn is_row_for(row: [Text], grades: [Grade], at: Int, policy: Policy) -> Boo
     and is_most(most, steps_of(grades[..at]), steps_of(grades[at..]), policy)
 }
 
+// Whether `rows` is a heading, and then each grade's row.
+spec fn are_rows_for(rows: [List<Text>], grades: [Grade], policy: Policy) -> Bool {
+  rows.size == grades.size + 1
+    and every at in 0..grades.size { is_row_for(rows[at + 1], grades, at, policy) }
+}
+
 fn grade_rows(night: Night, policy: Policy) -> List<List<Text>> {
-  claim result.size == night.grades.size + 1
-  claim every at in 0..night.grades.size { is_row_for(result[at + 1], night.grades, at, policy) }
+  claim are_rows_for(result, night.grades, policy)
 
   extras = extra_bookings(night, policy)
   var rows: List<List<Text>> = [["Grade", "Rooms", "Rooms booked", "Extra bookings"]]
