@@ -77,3 +77,8 @@ test "booking a suggestion keeps a mid-sized hotel within the limit, and one mor
     expect (risk.numerator.mul_int(20).compare(risk.denominator) <= 0) == (more == 0)
   }
 }
+
+test "a huge hotel that's nearly full gets its suggestions at once" {
+  night = "grade a 50000\ngrade b 50000\nbooking 99990 a 50%"
+  expect extras_for(night, "5%", "100%") == [10, 10]
+}
