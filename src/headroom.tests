@@ -1,6 +1,6 @@
 import ./night_file
 import ./odds { odds_of }
-import ./slow_model { AnyChance, AnyHotel, Hotel, SmallHotel, percent }
+import ./slow_model { AnyChance, AnyHotel, Hotel, Party, SmallHotel, percent }
 
 fn extras_for(text: Str, limit: Str, new_chance: Str) -> List<Int> {
   policy = Policy {
@@ -81,4 +81,14 @@ test "booking a suggestion keeps a mid-sized hotel within the limit, and one mor
 test "a huge hotel that's nearly full gets its suggestions at once" {
   night = "grade a 50000\ngrade b 50000\nbooking 99990 a 50%"
   expect extras_for(night, "5%", "100%") == [10, 10]
+}
+
+// This runs out of time if the work grows with the rooms above a grade times the rooms passed up.
+test "a large overflow is quick to allow for, wherever it begins and however far it goes" {
+  grades = each(2, 3, 5)
+  (from, spare) = (each(0..grades - 1), each(0, 9))
+  rooms = List.filled_by(grades, grade => if grade < from { 0 } else { 100_000 / (grades - from) })
+  party = Party { size: rooms.sum() - spare, grade: from, chance: 500_000 }
+  expect extras_for(Hotel { rooms, parties: [party] }.file(), "5%", "100%")
+    == List.filled(grades, spare)
 }
