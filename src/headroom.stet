@@ -17,7 +17,7 @@ import ./outcome { supply }
 import ./overflow {
   Overflow, advances_join, mix, mix_splits_on_party, stands_in, values, ways_after,
 }
-import ./safety { Safety, is_joined, too_many_waiting }
+import ./safety { Safety, is_joined, reaches, too_many_waiting }
 
 // Without these two conditions, a grade could take bookings without end.
 pub type Limit = Chance where it.no > 0, "must be below 100%"
@@ -70,9 +70,8 @@ pub fn extra_bookings(night: Night, policy: Policy) -> List<Int> {
     spec below = steps_of(night.grades[..at])
     spec above = steps_of(night.grades[at..])
     safety.prepend(grade.steps())
-    joined = safety.join(passed_up[at])
-    extras[at] = most_bookings(joined, night_ways, policy)
-    proof search_is_enough(policy, extras[at], joined, below, above)
+    extras[at] = most_bookings(passed_up[at], safety, night_ways, policy)
+    proof search_is_enough(policy, extras[at], below, above)
   }
 
   prove every at, most in extras {
@@ -101,24 +100,38 @@ fn overflow_into_each_grade(night: Night) -> List<Overflow> {
 }
 
 // Doubles the number until it's too many, and then halves the gap.
-fn most_bookings(joined: [Integer], night_ways: Integer, policy: Policy) -> Int {
-  claim result == 0 or (result > 0 and passes(policy, result, joined, night_ways.value()))
-  claim not passes(policy, result + 1, joined, night_ways.value())
-
-  var allowed = 0, too_many = 1
-  while policy.allows(too_many, joined, night_ways) {
-    invariant 0 <= allowed < too_many
-
-    allowed = too_many
-    too_many *= 2
+fn most_bookings(below: Overflow, above: Safety, night_ways: Integer, policy: Policy) -> Int {
+  spec cut = Cut {
+    passed_up: values(below.ways),
+    above: above.steps,
+    night_ways: night_ways.value(),
   }
 
+  claim result == 0 or (result > 0 and passes(policy, result, cut))
+  claim not passes(policy, result + 1, cut)
+
+  var allowed = 0, too_many = 1, joined = List<Integer>()
+  above.join(below, edit joined, too_many)
+  while policy.allows(too_many, joined, night_ways) {
+    invariant 0 <= allowed < too_many
+    invariant is_joined(joined, cut.passed_up, cut.above) and reaches(joined, too_many, cut.above)
+    invariant allowed == 0 or passes(policy, allowed, cut)
+
+    proof table_is_enough(policy, too_many, joined, cut)
+    allowed = too_many
+    too_many *= 2
+    above.join(below, edit joined, too_many)
+  }
+
+  proof table_is_enough(policy, too_many, joined, cut)
   while too_many - allowed > 1 {
     // The answer stays between the two.
-    invariant allowed == 0 or passes(policy, allowed, joined, night_ways.value())
-    invariant not passes(policy, too_many, joined, night_ways.value())
+    invariant allowed == 0 or passes(policy, allowed, cut)
+    invariant not passes(policy, too_many, cut)
+    invariant reaches(joined, too_many, cut.above)
 
     middle = allowed + (too_many - allowed) / 2
+    proof table_is_enough(policy, middle, joined, cut)
     if policy.allows(middle, joined, night_ways) { allowed = middle } else { too_many = middle }
   }
 
@@ -126,7 +139,7 @@ fn most_bookings(joined: [Integer], night_ways: Integer, policy: Policy) -> Int 
 }
 
 fn Policy.allows(self, bookings: Size, joined: [Integer], night_ways: Integer) -> Bool {
-  claim result == passes(self, bookings, joined, night_ways.value())
+  claim result == table_passes(self, bookings, joined, night_ways.value())
 
   ways = night_ways.mul(Integer.from_int(@new_chance.ways()).pow(bookings))
   bad_ways = ways.sub(binomial.total_score(joined, bookings, @new_chance))

@@ -44,18 +44,29 @@ fn before_rooms(ways: [Integer], rooms: Rooms) -> List<Integer> {
   List.filled_by(ways.size + rooms, waiting => ways[max(waiting - rooms, 0)])
 }
 
-// For each n, returns how many ways the whole night refuses nobody, if n more rooms are demanded
-// between the steps below and these.
-pub fn Safety.join(self, below: Overflow) -> List<Integer> {
-  claim is_joined(result, values(below.ways), @steps)
+// `joined[n]` is how many ways the whole night refuses nobody, if n more rooms are demanded between
+// the steps below and these. Each entry is costly, so this adds just those that `most` rooms need.
+pub fn Safety.join(self, below: Overflow, edit joined: List<Integer>, most: Size) {
+  proved require is_joined(joined, values(below.ways), @steps)
+  claim is_joined(joined, values(below.ways), @steps) and reaches(joined, most, @steps)
+  claim joined.size <= max(old joined.size, most + 1)
 
-  List.filled_by(@ways.size, more => @safe_ways(below, more))
+  while joined.size <= most and joined.size < @ways.size {
+    invariant is_joined(joined, values(below.ways), @steps)
+
+    joined.push(@safe_ways(below, joined.size))
+  }
 }
 
 pub spec fn is_joined(joined: [Integer], ways: [Int], above: [Step]) -> Bool {
-  joined.size == supply(above) + 1 and every more in 0..joined.size {
+  every more in 0..joined.size {
     joined[more].value() == mix(ways, ways.size, more, above, :nobody_refused)
   }
+}
+
+// Whether the table goes as far as `most` more rooms, or else as far as any could be placed.
+pub spec fn reaches(joined: [Integer], most: Int, above: [Step]) -> Bool {
+  joined.size > min(most, supply(above))
 }
 
 fn Safety.safe_ways(self, below: Overflow, more: Size) -> Integer {
