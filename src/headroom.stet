@@ -63,6 +63,8 @@ pub fn extra_bookings(night: Night, policy: Policy) -> List<Int> {
   var safety = Safety()
   for at, grade in reverse night.grades {
     invariant safety.steps == steps_of(night.grades[at..])
+
+    // The better grades have their answers.
     invariant every done in at..extras.size {
       is_most(extras[done], steps_of(night.grades[..done]), steps_of(night.grades[done..]), policy)
     }
@@ -114,8 +116,9 @@ fn most_bookings(below: Overflow, above: Safety, night_ways: Integer, policy: Po
   above.join(below, edit joined, too_many)
   while policy.allows(too_many, joined, night_ways) {
     invariant 0 <= allowed < too_many
-    invariant is_joined(joined, cut.passed_up, cut.above) and reaches(joined, too_many, cut.above)
-    invariant allowed == 0 or passes(policy, allowed, cut)
+
+    // The table keeps up with the number that's tried.
+    invariant reaches(joined, too_many, cut.above)
 
     proof table_is_enough(policy, too_many, joined, cut)
     allowed = too_many

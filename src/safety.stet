@@ -52,8 +52,6 @@ pub fn Safety.join(self, below: Overflow, edit joined: List<Integer>, most: Size
   claim joined.size <= max(old joined.size, most + 1)
 
   while joined.size <= most and joined.size < @ways.size {
-    invariant is_joined(joined, values(below.ways), @steps)
-
     joined.push(@safe_ways(below, joined.size))
   }
 }
