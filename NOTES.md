@@ -6,6 +6,7 @@ SPEC.md is silent on these. Each has the answer that the program follows for now
 - **May a party that arrives be split up?** Yes. It arrives or cancels as a whole, but its rooms are
   then placed one by one, so some may be upgraded or refused and others not. A hotel that keeps
   parties together would refuse more rooms than the program says, and could do so more often.
+  With one room in each of two grades, a 90% party of two in the lower has a risk of 0%, not 90%.
 - **What is a booking's size?** A number of rooms, and not of people.
 - **Do parties affect each other?** No. "Cancel together" is read as the rooms of one party. A storm
   that keeps many parties away at once isn't covered.
@@ -14,6 +15,10 @@ SPEC.md is silent on these. Each has the answer that the program follows for now
   gives none, the chance is 100%, which is safe whatever the real chance is.
 - **What does "on its own" mean?** That no other grade takes extra bookings. The extra guests may
   still be upgraded, so the suggestions for two grades can't be added together.
+- **How long may a run take?** As long as the exact answer needs, with no warning, and README.md has
+  the times. The alternative is to refuse a night whose bookings or suggestions pass some limit.
+- **Should a night say where it ends?** It doesn't, so a file that's cut short may be read as a
+  smaller night with less risk, as when `x36` becomes `x3`. The alternative is a required last line.
 
 ## Rules that must always hold
 1. The chance of turning anyone away and the expected compensation are exact. Every way that the
@@ -31,5 +36,9 @@ SPEC.md is silent on these. Each has the answer that the program follows for now
 - If the risk is already over the limit, the report says OVER, and every grade can take 0 more.
 - A line, and so a comment, ends at LF, CR, CR LF, a vertical tab, a form feed, U+001C to U+001E,
   U+0085, U+2028 or U+2029. Each counts as one line in a message.
-- A comment needn't be UTF-8.
+- A comment needn't be UTF-8. So a lone byte 0x85, which is "…" in Windows-1252, doesn't end one.
+- A name's case follows Unicode's default rules, so the Turkish IŞIK and Işık are different names.
+- An amount is refused for a third decimal place, even a zero, since 1.500 may mean 1500. A chance
+  may have more zeros after its fourth place. Either may have an exponent, as in 1e3.
+- If an option is given twice, the last one counts.
 - An average that falls exactly on a half is rounded up.

@@ -47,14 +47,16 @@ repeats go up to 100,000. With no file, or with `-`, the night is read from stan
 | `--exact` | Print every digit. Otherwise the risk is rounded up, and averages go to the nearest. |
 
 The exit code is 0 with a report, even one that's over the limit. It's 1 for a mistake in the night,
-2 for a wrong option or a file that can't be read, and 3 if the report couldn't be written.
+2 for a wrong option or a file that can't be read, and 3 if the report couldn't be written. A closed
+pipe ends the run quietly, by SIGPIPE.
 
 Parties are taken to be independent, and one that arrives may be split between grades or hotels.
 NOTES.md has these choices and the others.
 
 Exact numbers get long, so the time grows steeply with the bookings, entered or suggested. A full
-hotel of 1,000 rooms takes under a second, 2,000 a few seconds, and 7,000 about a minute. A
-`--new-chance` of 0.01% can suggest millions of bookings, which is slow too.
+hotel of 1,000 rooms takes about a second, 2,000 a few seconds, and 7,000 one to three minutes, or
+more if its chances have many decimal places. A slip such as `x40000` for `x40` can take far longer,
+and so can a `--new-chance` of 0.01% or less, which may suggest millions of bookings.
 
 ## What's proved
 These hold for any input, whenever the run finishes.
