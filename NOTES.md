@@ -8,11 +8,13 @@ SPEC.md is silent on these. Each has the answer that the program follows for now
   parties together would refuse more rooms than the program says, and could do so more often.
   With one room in each of two grades, a 90% party of two in the lower has a risk of 0%, not 90%.
 - **What is a booking's size?** A number of rooms, and not of people.
-- **Do parties affect each other?** No. "Cancel together" is read as the rooms of one party. A storm
-  that keeps many parties away at once isn't covered.
-- **How is compensation set?** It's one amount for each room refused, whatever its grade.
-- **What is an extra booking?** One room, with a chance of showing up that the desk gives. If it
-  gives none, the chance is 100%, which is safe whatever the real chance is.
+- **Do parties affect each other?** Only through the scenarios that the desk lists, such as a storm.
+  Exactly one scenario happens, and within it the parties are independent.
+- **How is compensation set?** It's one amount for each room refused, whatever its grade. A scenario
+  may have its own amount.
+- **What is an extra booking?** One room, with a chance of showing up that the desk gives, for the
+  night or for a scenario. If it gives none, the chance is 100%, which is safe whatever the real
+  chance is.
 - **What does "on its own" mean?** That no other grade takes extra bookings. The extra guests may
   still be upgraded, so the suggestions for two grades can't be added together.
 - **How long may a run take?** As long as the exact answer needs, with no warning, and README.md has
@@ -26,14 +28,22 @@ SPEC.md is silent on these. Each has the answer that the program follows for now
 2. A party arrives or cancels as a whole.
 3. Nobody is moved to a lower grade, and nobody is sent away who could have had a room.
 4. In every outcome, rooms demanded equal rooms filled plus rooms refused.
-5. If I take the extra bookings suggested for a grade, my risk stays within my limit. One more would
-   put it over.
-6. A line that can't be understood stops the run. No booking is silently left out.
-7. The report never shows me less risk than I have, and says "within" only if the exact risk is.
+5. If I take the extra bookings suggested for a grade, the whole night's exact risk stays within my
+   limit. One more would put it over.
+6. A line that can't be understood stops the run. No booking, scenario or `if` is silently left out.
+7. The report never shows me less risk than I have, and says "within" only if the whole night's
+   exact risk is.
+8. The whole night's risk, rooms refused and compensation are exactly the scenarios' own, weighted
+   by chances that add up to 100%. A scenario's own are those of a plain night with its chances and
+   amount.
 
 ## Other rules
 - A risk that exactly equals the limit is within it.
-- If the risk is already over the limit, the report says OVER, and every grade can take 0 more.
+- If the whole night's risk is already over the limit, the report says OVER, and every grade can
+  take 0 more. One scenario's risk may be over the limit while the night is within it.
+- If a night's scenarios don't add up to 100% and it also has no grade, the message gives the sum.
+- A control character or a direction mark in a name is printed as U+FFFD, in a scenario's lines as
+  in the grade table, so that a name can't hide a figure on a terminal.
 - A line, and so a comment, ends at LF, CR, CR LF, a vertical tab, a form feed, U+001C to U+001E,
   U+0085, U+2028 or U+2029. Each counts as one line in a message.
 - A comment needn't be UTF-8. So a lone byte 0x85, which is "…" in Windows-1252, doesn't end one.
