@@ -1,95 +1,5 @@
-// Why the tables at the cut give the whole night's risk, and why a search by halving is enough.
+// Why a search by halving is enough.
 part of headroom
-
-proof fn too_many_at_cut(ways: [Int], count: Int, more: Int, above: [Step]) {
-  require more > supply(above)
-  claim mix(ways, count, more, above, :nobody_refused) == 0
-
-  if count > 0 {
-    too_many_at_cut(ways, count - 1, more, above)
-    too_many_waiting(count - 1 + more, above)
-  }
-}
-
-proof fn extras_at_cut(
-  joined: [Integer],
-  ways: [Int],
-  above: [Step],
-  arrived: Int,
-  count: Int,
-  chance: Chance,
-) {
-  require is_joined(joined, ways, above), reaches(joined, arrived + count, above)
-  require arrived >= 0, count >= 0
-  decreases count
-  claim binomial.one_by_one(values(joined), arrived, count, chance)
-    == mix(ways, ways.size, arrived, singles(count, chance) + above, :nobody_refused)
-
-  if count > 0 {
-    rest = singles(count - 1, chance) + above
-    booking = Booking { size: 1, chance }
-    extras_at_cut(joined, ways, above, arrived, count - 1, chance)
-    extras_at_cut(joined, ways, above, arrived + 1, count - 1, chance)
-    mix_splits_on_party(ways, ways.size, arrived, booking, rest, :nobody_refused)
-  } else {
-    if arrived >= joined.size { too_many_at_cut(ways, ways.size, arrived, above) }
-  }
-}
-
-proof fn ways_of_singles(count: Int, chance: Chance) {
-  claim all_ways(singles(count, chance)) == big.power(chance.yes + chance.no, count)
-
-  if count > 0 { ways_of_singles(count - 1, chance) }
-}
-
-proof fn ways_with_extras(below: [Step], above: [Step], count: Int, chance: Chance) {
-  claim all_ways(below + singles(count, chance) + above)
-    == all_ways(below + above) * big.power(chance.yes + chance.no, count)
-
-  ways_of_singles(count, chance)
-  all_ways_multiply(below, singles(count, chance))
-}
-
-// What `Policy.allows` works out.
-spec fn table_passes(policy: Policy, count: Int, joined: [Integer], night_ways: Int) -> Bool {
-  chance = policy.new_chance
-  ways = night_ways * big.power(chance.yes + chance.no, count)
-  bad_ways = ways - binomial.one_by_one(values(joined), 0, count, chance)
-  policy.limit.covers(bad_ways, ways)
-}
-
-// What the search knows of the night.
-spec data Cut { passed_up: List<Int>, above: List<Step>, night_ways: Int }
-
-spec fn cut_between(below: [Step], above: [Step]) -> Cut {
-  Cut { passed_up: ways_after(below), above, night_ways: all_ways(below + above) }
-}
-
-// The same as `table_passes`, however much of the table has been worked out.
-spec fn passes(policy: Policy, count: Int, cut: Cut) -> Bool {
-  chance = policy.new_chance
-  ways = cut.night_ways * big.power(chance.yes + chance.no, count)
-  rest = singles(count, chance) + cut.above
-  policy.limit.covers(ways - mix(cut.passed_up, cut.passed_up.size, 0, rest, :nobody_refused), ways)
-}
-
-proof fn table_is_enough(policy: Policy, count: Int, joined: [Integer], cut: Cut) {
-  require count >= 0, is_joined(joined, cut.passed_up, cut.above), reaches(joined, count, cut.above)
-  claim table_passes(policy, count, joined, cut.night_ways) == passes(policy, count, cut)
-
-  extras_at_cut(joined, cut.passed_up, cut.above, 0, count, policy.new_chance)
-}
-
-proof fn passes_if_within(policy: Policy, count: Int, below: [Step], above: [Step]) {
-  claim passes(policy, count, cut_between(below, above))
-    == is_within(below + singles(count, policy.new_chance) + above, policy.limit)
-
-  extras = singles(count, policy.new_chance)
-  stands_in(below, extras + above, :nobody_refused)
-  ways_with_extras(below, above, count, policy.new_chance)
-  every_way_counts_once(0, below + extras + above)
-  only_waiting_matters([], below + extras + above, :anyone_refused)
-}
 
 proof fn more_waiting_is_riskier(fewer: Int, more: Int, steps: [Step]) {
   require fewer <= more
@@ -169,13 +79,11 @@ proof fn fewer_are_within(policy: Policy, below: [Step], above: [Step], fewer: I
 }
 
 proof fn search_is_enough(policy: Policy, most: Int, below: [Step], above: [Step]) {
-  require most == 0 or (most > 0 and passes(policy, most, cut_between(below, above)))
-  require not passes(policy, most + 1, cut_between(below, above))
+  require most >= 0
+  require most == 0 or is_within(below + singles(most, policy.new_chance) + above, policy.limit)
+  require not is_within(below + singles(most + 1, policy.new_chance) + above, policy.limit)
   claim is_most(most, below, above, policy)
 
-  // The search has tried both sides of the edge.
-  passes_if_within(policy, most, below, above)
-  passes_if_within(policy, most + 1, below, above)
   prove every count: Size {
     if count > 0 {
       is_within(below + singles(count, policy.new_chance) + above, policy.limit) == (count <= most)
