@@ -2,15 +2,21 @@
 part proofs/fraction
 
 import big { Integer, is_rounded_quotient, power }
+import ./chance { Chance }
 import ./numeral {
   are_digits, is_at_least, is_exactly, is_numeral, is_rounded, places_in, units_in,
 }
+import ./ratio { Ratio, sum_of }
 
 pub data Fraction { numerator: Integer, denominator: Integer }
   where numerator.sign() >= 0, denominator.sign() > 0
 
 pub spec fn Fraction.is_ratio(self, numerator: Int, denominator: Int) -> Bool {
   @numerator.value() == numerator and @denominator.value() == denominator
+}
+
+pub spec fn Fraction.ratio(self) -> Ratio {
+  Ratio { part: @numerator.value(), whole: @denominator.value() }
 }
 
 pub fn Fraction.times(self, numerator: Int, denominator: Int = 1) -> Fraction {
@@ -21,6 +27,54 @@ pub fn Fraction.times(self, numerator: Int, denominator: Int = 1) -> Fraction {
     numerator: @numerator.mul_int(numerator),
     denominator: @denominator.mul_int(denominator),
   }
+}
+
+pub fn Fraction.weighted(self, chance: Chance) -> Fraction {
+  claim result.ratio() == @ratio().weighted(chance)
+
+  @times(chance.yes, chance.ways())
+}
+
+pub fn sum(fractions: [Fraction]) -> Fraction {
+  claim result.ratio().equals(sum_of(fractions.map(fraction => fraction.ratio())))
+
+  var total = Fraction { numerator: Integer.from_int(0), denominator: Integer.from_int(1) }
+  for at, fraction in fractions {
+    invariant total.ratio().equals(sum_of(fractions[..at].map(done => done.ratio())))
+
+    total = total.plus(fraction)
+  }
+
+  total
+}
+
+// This keeps to the least common denominator, or else a sum would grow longer with every term.
+fn Fraction.plus(self, other: Fraction) -> Fraction {
+  claim result.ratio().equals(@ratio().plus(other.ratio()))
+
+  common = common_factor(@denominator, other.denominator)
+  own_scale = exact_quotient(other.denominator, common)
+  other_scale = exact_quotient(@denominator, common)
+  Fraction {
+    numerator: @numerator.mul(own_scale).add(other.numerator.mul(other_scale)),
+    denominator: @denominator.mul(own_scale),
+  }
+}
+
+// Returns the greatest common divisor. `gcd` alone is slow on long numbers, but without its twos a
+// denominator is a power of 5, and then one divides the other.
+fn common_factor(a: Integer, b: Integer) -> Integer {
+  a_twos = a.magnitude.trailing_zeros() else panic("a denominator isn't 0")
+  b_twos = b.magnitude.trailing_zeros() else panic("a denominator isn't 0")
+  a.magnitude.shr(a_twos).gcd(b.magnitude.shr(b_twos)).shl(min(a_twos, b_twos)).to_integer()
+}
+
+fn exact_quotient(number: Integer, factor: Integer) -> Integer {
+  claim result.value() * factor.value() == number.value()
+
+  division = number.div_rem_floor(factor) else panic("a factor isn't 0")
+  if not division.remainder.is_zero() { panic("a factor leaves no remainder") }
+  division.quotient
 }
 
 // Returns the fraction as a whole number of units of 10^-places.

@@ -15,3 +15,16 @@ expect fraction(1, 1024).exact_decimal() == "0.0009765625"
 expect fraction(3126, 3125).exact_decimal() == "1.00032"
 expect fraction(1001, 100).short_decimal(1, :ceiling) == "10.1"
 expect fraction(1001, 100).short_decimal(1, :floor) == "10"
+
+expect fraction(1, 8).weighted(Chance { yes: 9, no: 1 }) == fraction(9, 80)
+expect sum([]) == fraction(0, 1)
+expect sum([fraction(1, 8), fraction(3, 50), fraction(0, 4)]) == fraction(37, 200)
+
+data Term { numerator: u16, denominator: Int where 1 <= it <= 10_000 }
+
+test "a sum is exact, and has the least common denominator" (a: Term, b: Term) {
+  common = a.denominator * b.denominator / a.denominator.gcd(b.denominator)
+  numerator = a.numerator * (common / a.denominator) + b.numerator * (common / b.denominator)
+  expect sum([fraction(a.numerator, a.denominator), fraction(b.numerator, b.denominator)])
+    == fraction(numerator, common)
+}
