@@ -14,6 +14,10 @@ pub data Chance { yes: Ways, no: Ways } where yes + no > 0
 
 pub const certain = Chance { yes: 1, no: 0 }
 
+// Without these two conditions, a grade could take bookings without end.
+pub type Limit = Chance where it.no > 0, "must be below 100%"
+pub type NewChance = Chance where it.yes > 0, "must be above 0%"
+
 pub fn Chance.ways(self) -> Int { @yes + @no }
 
 // Whether this chance is at least `part` out of `whole`.

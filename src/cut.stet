@@ -9,7 +9,9 @@ import big { Integer }
 import ./binomial
 import ./chance { Chance }
 import ./fraction { Fraction }
-import ./meaning { all_ways, all_ways_multiply, every_way_counts_once, only_waiting_matters, total }
+import ./meaning {
+  all_ways, all_ways_multiply, average, every_way_counts_once, only_waiting_matters, total,
+}
 import ./night { Booking, Grade, Night, Step, grade_steps, steps_of }
 import ./odds { count_all_ways }
 import ./outcome { supply }
@@ -28,8 +30,7 @@ pub spec fn singles(count: Int, chance: Chance) -> [Step] {
 
 // The night's steps, if the grade `at` takes `count` more one-room bookings.
 pub spec fn with_extras(grades: [Grade], at: Int, count: Int, chance: Chance) -> [Step] {
-  require 0 <= at <= grades.size
-
+  if at < 0 or at > grades.size { return steps_of(grades) }
   steps_of(grades[..at]) + singles(count, chance) + steps_of(grades[at..])
 }
 
@@ -73,9 +74,7 @@ pub fn Cut.move_down(edit self) {
 pub fn Cut.risk_with(edit self, count: Size, chance: Chance) -> Fraction {
   require @at < @grades.size
   claim @grades == old @grades and @at == old @at
-
-  spec steps = with_extras(old @grades, old @at, count, chance)
-  claim result.is_ratio(total(steps, :anyone_refused), all_ways(steps))
+  claim result.ratio() == average(with_extras(@grades, @at, count, chance), :anyone_refused)
 
   @above.join(@passed_up[@at], edit @joined, count)
   proof table_is_enough(@joined, steps_of(@grades[..@at]), @above.steps, count, chance)

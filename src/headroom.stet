@@ -1,82 +1,92 @@
-// How many more one-room bookings each grade can take, if no other grade takes any.
+// How many more one-room bookings each grade can take, if no other grade takes any. The desk takes
+// them before it knows the scenario, so it's the whole night's risk that has to be within the
+// limit.
 part proofs/headroom
 
-import ./chance { Chance }
+import ./chance { Chance, Limit, NewChance }
 import ./cut { Cut, singles, ways_with_extras, with_extras }
-import ./meaning { all_ways, only_waiting_matters, total, total_from }
-import ./night { Booking, Grade, Night, Step, steps_of }
+import ./forecast { Forecast, Scenario, possibilities_of }
+import ./fraction { Fraction }
+import ./meaning { average, only_waiting_matters, overall, total_from }
+import ./night { Booking, Step, steps_of }
+import ./ratio { Ratio, sum_of }
 
-// Without these two conditions, a grade could take bookings without end.
-pub type Limit = Chance where it.no > 0, "must be below 100%"
-pub type NewChance = Chance where it.yes > 0, "must be above 0%"
-
+// `new_chance` is for the scenarios that don't give their own.
 pub data Policy { limit: Limit, new_chance: NewChance }
 
-pub spec fn is_within(steps: [Step], limit: Chance) -> Bool {
-  limit.covers(total(steps, :anyone_refused), all_ways(steps))
+pub spec fn is_within(risk: Ratio, limit: Chance) -> Bool { limit.covers(risk.part, risk.whole) }
+
+// A scenario's part in the whole night's risk, if the grade `at` takes `count` more bookings.
+spec fn share_of_risk(scenario: Scenario, at: Int, count: Int, policy: Policy) -> Ratio {
+  new_chance = scenario.new_chance else policy.new_chance
+  steps = with_extras(scenario.night.grades, at, count, new_chance)
+  average(steps, :anyone_refused).weighted(scenario.chance)
+}
+
+spec fn can_take(scenarios: [Scenario], at: Int, count: Int, policy: Policy) -> Bool {
+  risk = sum_of(scenarios.map(scenario => share_of_risk(scenario, at, count, policy)))
+  is_within(risk, policy.limit)
 }
 
 // Any number of extra bookings up to `most` keeps the risk within the limit, and no larger one
 // does.
-pub spec fn is_most(most: Int, below: [Step], above: [Step], policy: Policy) -> Bool {
+pub spec fn is_most(most: Int, scenarios: [Scenario], at: Int, policy: Policy) -> Bool {
   most >= 0 and every count: Size {
-    if count > 0 {
-      is_within(below + singles(count, policy.new_chance) + above, policy.limit) == (count <= most)
-    }
+    if count > 0 { can_take(scenarios, at, count, policy) == (count <= most) }
   }
 }
 
 // Returns a number for each grade. They're all 0 if the risk is already over the limit.
-pub fn extra_bookings(night: Night, policy: Policy) -> List<Int> {
-  claim result.size == night.grades.size
-  claim every at, most in result {
-    is_most(most, steps_of(night.grades[..at]), steps_of(night.grades[at..]), policy)
-  }
+pub fn extra_bookings(forecast: Forecast, policy: Policy) -> List<Int> {
+  claim result.size == forecast.night.grades.size
+  claim every at, most in result { is_most(most, possibilities_of(forecast), at, policy) }
 
   // A desk that's already over its limit is never told to sell more.
-  claim is_within(night.steps(), policy.limit) or every most in result { most == 0 }
+  claim is_within(overall(possibilities_of(forecast), :anyone_refused), policy.limit)
+    or every most in result { most == 0 }
 
-  var extras = List.filled(night.grades.size, 0)
-  var cut = Cut(night)
-  for at in reverse 0..night.grades.size {
-    invariant cut.grades == night.grades and cut.at == at
+  scenarios = forecast.possibilities()
+  var extras = List.filled(forecast.night.grades.size, 0)
+  var cuts = scenarios.map(scenario => Cut(scenario.night))
+  for at in reverse 0..extras.size {
+    invariant are_cut_at(cuts, scenarios, at)
 
     // The better grades have their answers.
-    invariant every done in at..extras.size {
-      is_most(extras[done], steps_of(night.grades[..done]), steps_of(night.grades[done..]), policy)
-    }
+    invariant every done in at..extras.size { is_most(extras[done], scenarios, done, policy) }
 
-    cut.move_down()
-    extras[at] = most_bookings(edit cut, policy)
-    proof search_is_enough(
-      policy,
-      extras[at],
-      steps_of(night.grades[..at]),
-      steps_of(night.grades[at..]),
-    )
+    for edit cut in cuts { cut.move_down() }
+    extras[at] = most_bookings(edit cuts, scenarios, proof_only(at), policy)
+    proof search_is_enough(extras[at], scenarios, at, policy)
   }
 
   prove every at, most in extras {
-    most == 0 or is_within(steps_of(night.grades), policy.limit)
+    most == 0 or is_within(overall(scenarios, :anyone_refused), policy.limit)
   } by {
-    no_room_when_over(policy, most, night.grades, at)
+    no_room_when_over(most, scenarios, at, policy)
   }
 
   extras
 }
 
-spec fn passes(policy: Policy, count: Int, cut: Cut) -> Bool {
-  is_within(with_extras(cut.grades, cut.at, count, policy.new_chance), policy.limit)
+spec fn are_cut_at(cuts: [Cut], scenarios: [Scenario], at: Int) -> Bool {
+  cuts.size == scenarios.size
+    and every index, cut in cuts { cut.grades == scenarios[index].night.grades and cut.at == at }
 }
 
 // Doubles the number until it's too many, and then halves the gap.
-fn most_bookings(edit cut: Cut, policy: Policy) -> Int {
-  claim cut.grades == old cut.grades and cut.at == old cut.at
-  claim result == 0 or (result > 0 and passes(policy, result, cut))
-  claim not passes(policy, result + 1, cut)
+fn most_bookings(
+  edit cuts: [Cut],
+  scenarios: [Scenario],
+  at: ProofOnly<Int>,
+  policy: Policy,
+) -> Int {
+  proved require are_cut_at(cuts, scenarios, at)
+  claim are_cut_at(cuts, scenarios, at)
+  claim result == 0 or (result > 0 and can_take(scenarios, at, result, policy))
+  claim not can_take(scenarios, at, result + 1, policy)
 
   var allowed = 0, too_many = 1
-  while policy.allows(too_many, edit cut) {
+  while policy.allows(too_many, edit cuts, scenarios, at) {
     invariant 0 <= allowed < too_many
 
     allowed = too_many
@@ -85,20 +95,37 @@ fn most_bookings(edit cut: Cut, policy: Policy) -> Int {
 
   while too_many - allowed > 1 {
     // The answer stays between the two.
-    invariant allowed == 0 or passes(policy, allowed, cut)
-    invariant not passes(policy, too_many, cut)
+    invariant allowed == 0 or can_take(scenarios, at, allowed, policy)
+    invariant not can_take(scenarios, at, too_many, policy)
 
     middle = allowed + (too_many - allowed) / 2
-    if policy.allows(middle, edit cut) { allowed = middle } else { too_many = middle }
+    if policy.allows(middle, edit cuts, scenarios, at) {
+      allowed = middle
+    } else {
+      too_many = middle
+    }
   }
 
   allowed
 }
 
-fn Policy.allows(self, bookings: Size, edit cut: Cut) -> Bool {
-  claim cut.grades == old cut.grades and cut.at == old cut.at
-  claim result == passes(self, bookings, cut)
+fn Policy.allows(
+  self,
+  bookings: Size,
+  edit cuts: [Cut],
+  scenarios: [Scenario],
+  at: ProofOnly<Int>,
+) -> Bool {
+  proved require are_cut_at(cuts, scenarios, at)
+  claim are_cut_at(cuts, scenarios, at)
+  claim result == can_take(scenarios, at, bookings, self)
 
-  risk = cut.risk_with(bookings, @new_chance)
+  var shares = List<Fraction>()
+  for index, scenario in scenarios {
+    own_risk = cuts[index].risk_with(bookings, scenario.new_chance else @new_chance)
+    shares.push(own_risk.weighted(scenario.chance))
+  }
+
+  risk = fraction.sum(shares)
   @limit.is_at_least(risk.numerator, risk.denominator)
 }

@@ -1,6 +1,6 @@
 import ./night_file
 import ./odds { odds_of }
-import ./slow_model { AnyChance, AnyHotel, Hotel, Party, SmallHotel, percent }
+import ./slow_model { AnyChance, AnyHotel, AnyWeathers, Hotel, Party, SmallHotel, percent }
 
 fn extras_for(text: Str, limit: Str, new_chance: Str) -> List<Int> {
   policy = Policy {
@@ -34,6 +34,33 @@ test "the suggestions match for one to six grades, and any chances" (
 ) {
   set_time_limit(120s)
   check_extras(hotel.model(), limit.as_limit(), new_chance.as_new_chance())
+}
+
+fn chance_of(millionths: Int) -> Chance {
+  Chance.read(percent(millionths)) else panic("that's a chance")
+}
+
+fn check_scenarios(hotel: Hotel, limit: Int, new_chance: Int) {
+  scenarios = hotel.scenarios.map(weather => Scenario {
+    name: "",
+    chance: chance_of(weather.chance),
+    night: night_file.parse(hotel.given(weather).file()).night,
+    new_chance: if weather.new_chance is some(own) { chance_of(own) } else { none },
+  })
+
+  policy = Policy { limit: chance_of(limit), new_chance: chance_of(new_chance) }
+  expect extra_bookings(Forecast { night: scenarios[0].night, scenarios }, policy)
+    == List.filled_by(hotel.rooms.size, grade => hotel.most_extra(grade, new_chance, limit))
+}
+
+test "with scenarios, each suggestion is the last that keeps the whole night within the limit" (
+  hotel: SmallHotel,
+  scenarios: AnyWeathers,
+  limit: Sixteenths,
+  quarters: NewQuarters,
+) {
+  set_time_limit(120s)
+  check_scenarios(hotel.model().with_scenarios(scenarios), limit * 62_500, quarters * 250_000)
 }
 
 test "a risk that equals the limit is within it" {
@@ -73,7 +100,7 @@ test "booking a suggestion keeps a mid-sized hotel within the limit, and one mor
   grade = each(0..3)
   extra = extras_for(night, "5%", "85%")[grade]
   for more in 0..=1 {
-    risk = odds_of(night_file.parse("{night}booking 1 g{grade} 85% x{extra + more}")).risk
+    risk = odds_of(night_file.parse("{night}booking 1 g{grade} 85% x{extra + more}").night).risk
     expect (risk.numerator.mul_int(20).compare(risk.denominator) <= 0) == (more == 0)
   }
 }

@@ -2,9 +2,9 @@
 import cli
 import io
 import system
-import ./chance
+import ./chance { Limit, NewChance }
 import ./compensation { Compensation }
-import ./headroom { Limit, NewChance, Policy }
+import ./headroom { Policy }
 import ./night_file
 import ./report { report }
 
@@ -56,9 +56,10 @@ fn main() -> u8 {
 
   options = cli.read<Options>("overbook") catch e { return cli.report(e) }
   input = io.reader_or_stdin(options.file?.path()).read_all() catch e { return stop(2, "{e}") }
-  night = night_file.parse(input) catch invalid { return stop(1, invalid.message()) }
+  forecast = night_file.parse(input) catch invalid { return stop(1, invalid.message()) }
   policy = Policy { limit: options.limit, new_chance: options.new_chance }
-  text = report(night, options.compensation, policy, if options.exact { :exact } else { :rounded })
+  text =
+    report(forecast, options.compensation, policy, if options.exact { :exact } else { :rounded })
   io.with_stdout(print => print(text)) catch e { return stop(3, "the output is incomplete: {e}") }
 
   0

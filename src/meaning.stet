@@ -1,6 +1,8 @@
 // What the answers mean: totals over every outcome. Only claims use this module.
-import ./night { Step }
+import ./forecast { Scenario }
+import ./night { Step, steps_of }
 import ./outcome { refused }
+import ./ratio { Ratio, sum_of }
 
 // What each outcome is scored by.
 pub type Score = anyone_refused | nobody_refused | rooms_refused
@@ -38,6 +40,19 @@ pub spec fn all_ways(steps: [Step]) -> Int {
     :party(booking) => (booking.chance.yes + booking.chance.no) * all_ways(steps[1..])
     :rooms(_) => all_ways(steps[1..])
   }
+}
+
+pub spec fn average(steps: [Step], score: Score) -> Ratio {
+  Ratio { part: total(steps, score), whole: all_ways(steps) }
+}
+
+// The whole night's average is each scenario's own, weighted by its chance.
+pub spec fn overall(scenarios: [Scenario], score: Score) -> Ratio {
+  sum_of(
+    scenarios.map(
+      scenario => average(steps_of(scenario.night.grades), score).weighted(scenario.chance)
+    )
+  )
 }
 
 // The same total for the steps that remain, from only the number of rooms that are waiting.

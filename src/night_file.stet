@@ -6,6 +6,7 @@ part proofs/night_file
 
 import unicode
 import ./chance { Chance }
+import ./forecast { Forecast }
 import ./lines
 import ./night { Booking, Count, Grade, Night, Rooms, max_count }
 import ./night_format {
@@ -55,9 +56,9 @@ const byte_order_mark = "\u{feff}"
 // The grades that have been read so far, in order, by their names' keys.
 type Grades = Map<Text, Grade>
 
-pub fn parse(input: [u8]) -> Night {
+pub fn parse(input: [u8]) -> Forecast {
   claim succeeds == (are_understood(lines_of(input)) and headings(lines_of(input)).size > 0)
-  claim if succeeds { are_read_from(result.grades, lines_of(input)) }
+  claim if succeeds { are_read_from(result.night.grades, lines_of(input)) }
 
   // A refusal names the first line that's wrong.
   claim if fails Invalid.line(number, _) {
@@ -79,7 +80,7 @@ pub fn parse(input: [u8]) -> Night {
   }
 
   if grades.is_empty() { fail Invalid.no_grades }
-  Night { grades: grades.values() }
+  Forecast { night: Night { grades: grades.values() } }
 }
 
 fn lines_of(input: [u8]) -> List<[u8]> {

@@ -6,7 +6,7 @@ test "grades keep their order, and each booking goes to the grade that it names"
 
     booking 1 suite 50%
     booking 3 STANDARD 92.5% x2
-    """)
+    """).night
   single = Booking { size: 1, chance: Chance { yes: 1, no: 1 } }
   family = Booking { size: 3, chance: Chance { yes: 37, no: 3 } }
   expect night.grades == [
@@ -33,7 +33,7 @@ test "a comment ends at any kind of line end, and each counts as one line" {
     "\u{2028}",
     "\u{2029}",
   )
-  expect parse("grade a 1 # note{end}booking 1 a 5%").grades[0].bookings.size == 1
+  expect parse("grade a 1 # note{end}booking 1 a 5%").night.grades[0].bookings.size == 1
   expect parse("grade a 1{end}oops") fails :line(2, :unknown_line)
 }
 
@@ -142,7 +142,7 @@ fn written(entries: [Entry], style: Style) -> List<Text> {
 }
 
 test "every booking is read, however its line is written" (entries: List<Entry>, style: Style) {
-  night = parse(written(entries, style).join(""))
+  night = parse(written(entries, style).join("")).night
   expect night.grades.size == 3
   for at, name in Name.all {
     grade = night.grades[at]

@@ -1,6 +1,6 @@
 import ./night_file
 
-fn tally_of(text: Str) -> Tally { place(night_file.parse(text).steps()) }
+fn tally_of(text: Str) -> Tally { place(night_file.parse(text).night.steps()) }
 
 test "overflow passes up through a full grade" {
   tally = tally_of("grade a 1\ngrade b 1\ngrade c 5\nbooking 3 a 50%\nbooking 1 b 50%")

@@ -21,3 +21,14 @@ pub spec fn sum_of(ratios: [Ratio]) -> Ratio {
   last = ratios.last() else return Ratio { part: 0, whole: 1 }
   sum_of(ratios[..ratios.size - 1]).plus(last)
 }
+
+pub proof fn larger_terms_make_a_larger_sum(smaller: [Ratio], larger: [Ratio]) {
+  require smaller.size == larger.size, every at, term in smaller { term.is_at_most(larger[at]) }
+  decreases smaller.size
+  claim sum_of(smaller).is_at_most(sum_of(larger))
+
+  if smaller.size > 0 {
+    last = smaller.size - 1
+    larger_terms_make_a_larger_sum(smaller[..last], larger[..last])
+  }
+}

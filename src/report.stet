@@ -2,10 +2,11 @@
 import unicode
 import ./chance { Chance }
 import ./compensation { Compensation }
+import ./forecast { Forecast, possibilities_of }
 import ./fraction { Fraction, rounding_up }
 import ./headroom { Policy, extra_bookings, is_most, is_within }
 import ./meaning { all_ways, total }
-import ./night { Grade, Night, steps_of }
+import ./night { Night, steps_of }
 import ./numeral { is_at_least, is_exactly, is_rounded, places_in }
 import ./odds { odds_of }
 import ./outcome
@@ -44,7 +45,12 @@ pub spec fn tells_odds(
 ) -> Bool {
   steps = steps_of(night.grades)
   ways = all_ways(steps)
-  verdict = if is_within(steps, limit) { "within" } else { "OVER" }
+  verdict = if is_within(meaning.average(steps, :anyone_refused), limit) {
+    "within"
+  } else {
+    "OVER"
+  }
+
   any risk: Text, rooms: Text, owed: Text {
     text
         == "Chance of turning anyone away: {risk}, {verdict} the limit of {limit}\n"
@@ -61,16 +67,21 @@ pub spec fn tells_odds(
   }
 }
 
-pub fn report(night: Night, compensation: Compensation, policy: Policy, digits: Digits) -> Text {
+pub fn report(
+  forecast: Forecast,
+  compensation: Compensation,
+  policy: Policy,
+  digits: Digits,
+) -> Text {
   claim any odds: Text, full_house: Text, rows: List<List<Text>> {
     result == laid_out(odds, full_house, rows, policy.new_chance)
-      and tells_odds(odds, night, compensation, policy.limit, digits)
-      and tells_worst_case(full_house, night)
-      and are_rows_for(rows, night.grades, policy)
+      and tells_odds(odds, forecast.night, compensation, policy.limit, digits)
+      and tells_worst_case(full_house, forecast.night)
+      and are_rows_for(rows, forecast, policy)
   }
 
-  odds = odds_lines(night, compensation, policy.limit, digits)
-  laid_out(odds, worst_case(night), grade_rows(night, policy), policy.new_chance)
+  odds = odds_lines(forecast.night, compensation, policy.limit, digits)
+  laid_out(odds, worst_case(forecast.night), grade_rows(forecast, policy), policy.new_chance)
 }
 
 fn laid_out(odds: Str, full_house: Str, rows: [List<Text>], new_chance: Chance) -> Text {
@@ -151,29 +162,31 @@ fn worst_case(night: Night) -> Text {
 }
 
 // Whether `row` has this grade's name and numbers, and the most extra bookings that it can take.
-spec fn is_row_for(row: [Text], grades: [Grade], at: Int, policy: Policy) -> Bool {
-  require 0 <= at < grades.size
+spec fn is_row_for(row: [Text], forecast: Forecast, at: Int, policy: Policy) -> Bool {
+  require 0 <= at < forecast.night.grades.size
 
+  grade = forecast.night.grades[at]
   row.size == 4
-    and row[0] == grades[at].name
-    and parsed_int(row[1]) == Int(grades[at].rooms)
-    and parsed_int(row[2]) == grades[at].bookings.sum(booking => booking.size)
+    and row[0] == grade.name
+    and parsed_int(row[1]) == Int(grade.rooms)
+    and parsed_int(row[2]) == grade.bookings.sum(booking => booking.size)
     and parsed_int(row[3]) is some(most)
-    and is_most(most, steps_of(grades[..at]), steps_of(grades[at..]), policy)
+    and is_most(most, possibilities_of(forecast), at, policy)
 }
 
 // Whether `rows` is a heading, and then each grade's row.
-spec fn are_rows_for(rows: [List<Text>], grades: [Grade], policy: Policy) -> Bool {
+spec fn are_rows_for(rows: [List<Text>], forecast: Forecast, policy: Policy) -> Bool {
+  grades = forecast.night.grades
   rows.size == grades.size + 1
-    and every at in 0..grades.size { is_row_for(rows[at + 1], grades, at, policy) }
+    and every at in 0..grades.size { is_row_for(rows[at + 1], forecast, at, policy) }
 }
 
-fn grade_rows(night: Night, policy: Policy) -> List<List<Text>> {
-  claim are_rows_for(result, night.grades, policy)
+fn grade_rows(forecast: Forecast, policy: Policy) -> List<List<Text>> {
+  claim are_rows_for(result, forecast, policy)
 
-  extras = extra_bookings(night, policy)
+  extras = extra_bookings(forecast, policy)
   var rows: List<List<Text>> = [["Grade", "Rooms", "Rooms booked", "Extra bookings"]]
-  for at, grade in night.grades {
+  for at, grade in forecast.night.grades {
     rows.push([grade.name, "{grade.rooms}", "{grade.rooms_booked()}", "{extras[at]}"])
   }
 

@@ -6,7 +6,22 @@ import big { Integer }
 pub const million = 1_000_000
 
 pub data Party { size: Int, grade: Int, chance: Int }
-pub data Hotel { rooms: List<Int>, parties: List<Party> }
+pub data Hotel { rooms: List<Int>, parties: List<Party>, scenarios: List<Weather> = [] }
+
+// A scenario. `ifs` has each party's own chance in it, if the party has one.
+pub data Weather { chance: Int, new_chance: Int?, cents: Int?, ifs: List<Int?> }
+
+// The plain night that there is if this scenario happens.
+pub fn Hotel.given(self, scenario: Weather) -> Hotel {
+  var parties = copy @parties
+  for index, chance in scenario.ifs { parties[index].chance = chance else parties[index].chance }
+  Hotel { rooms: @rooms, parties }
+}
+
+fn Hotel.weathers(self) -> List<Weather> {
+  if not @scenarios.is_empty() { return @scenarios }
+  [Weather { chance: million, new_chance: none, cents: none, ifs: [] }]
+}
 
 // A small hotel's rooms are often just enough, and its risk often equals a limit in sixteenths.
 pub type Small = Int where 0 <= it <= 3
@@ -59,6 +74,47 @@ pub fn AnyHotel.model(self) -> Hotel {
   }
 }
 
+// Quarters often make a risk equal its limit, and a scenario's chance 0%.
+pub type RoundOrAny = round(Quarters) | other(AnyChance)
+
+fn RoundOrAny.millionths(self) -> Int {
+  match self {
+    :round(quarters) => quarters * 250_000
+    :other(chance) => chance.millionths()
+  }
+}
+
+pub data AnyWeather {
+  share: RoundOrAny,
+  new_chance: AnyChance?,
+  cents: u32?,
+  ifs: [RoundOrAny?; 7],
+}
+
+pub type AnyWeathers = List<AnyWeather> where 1 <= it.size <= 4
+
+// Each scenario takes its share of the chance that's left, and the last takes it all.
+pub fn Hotel.with_scenarios(self, drawn: AnyWeathers) -> Hotel {
+  var scenarios = List<Weather>(), left = million
+  for index, weather in drawn {
+    chance = if index == drawn.size - 1 {
+      left
+    } else {
+      left * weather.share.millionths() / million
+    }
+
+    left -= chance
+    scenarios.push(Weather {
+      chance,
+      new_chance: weather.new_chance?.as_new_chance(),
+      cents: weather.cents.map(cents => Int(cents)),
+      ifs: weather.ifs[..@parties.size].map(own => own?.millionths()),
+    })
+  }
+
+  Hotel { ..self, scenarios }
+}
+
 pub fn percent(chance: Int) -> Text { "{chance / 10_000}.{(chance % 10_000).zero_pad(4)}%" }
 
 pub fn Hotel.file(self) -> Text {
@@ -89,10 +145,16 @@ pub fn rooms_refused(rooms: [Int], demand: [Int]) -> Int {
 
 data Outcome { demand: List<Int>, ways: Integer }
 
-fn Hotel.outcomes(self) -> List<Outcome> {
-  List.filled_by(1 << @parties.size, arrivals => {
-    var outcome = Outcome { demand: List.filled(@rooms.size, 0), ways: Integer.from_int(1) }
-    for index, party in @parties {
+// The outcomes in which this scenario happens.
+fn Hotel.outcomes(self, scenario: Weather) -> List<Outcome> {
+  parties = @given(scenario).parties
+  List.filled_by(1 << parties.size, arrivals => {
+    var outcome = Outcome {
+      demand: List.filled(@rooms.size, 0),
+      ways: Integer.from_int(scenario.chance),
+    }
+
+    for index, party in parties {
       arrives = ((arrivals >> index) & 1) == 1
       if arrives { outcome.demand[party.grade] += party.size }
       outcome.ways =
@@ -108,7 +170,7 @@ pub fn Hotel.all_ways(self) -> Integer { @total(_ => 1) }
 // Adds up a score of the rooms refused, over all the ways.
 pub fn Hotel.total(self, score: fn(Int) -> Int) -> Integer {
   var total = Integer.from_int(0)
-  for outcome in @outcomes() {
+  for outcome in @weathers().flat_map(scenario => @outcomes(scenario)) {
     total = total.add(outcome.ways.mul_int(score(rooms_refused(@rooms, outcome.demand))))
   }
 
@@ -126,27 +188,36 @@ pub fn Hotel.risk(self) -> (Int, Bool) {
   )
 }
 
+// One scenario's extra bookings. If n of them show up, which they do in `shows[n]` ways, someone is
+// refused in `bad[n]` of the outcomes' ways.
+data Extras { outcomes: List<Outcome>, chance: Int, bad: List<Integer>, shows: List<Integer> }
+
 // Adds one-room bookings to a grade, one by one, until the risk would pass the limit.
 pub fn Hotel.most_extra(self, grade: Int, chance: Int, limit: Int) -> Int {
-  outcomes = @outcomes()
+  var all_extras = @weathers().map(scenario => {
+    outcomes = @outcomes(scenario)
+    bad: List<Integer> = [@bad_ways(outcomes, grade, 0)]
+    Extras { outcomes, chance: scenario.new_chance else chance, bad, shows: [Integer.from_int(1)] }
+  })
 
-  // `bad[n]` is the ways in which someone is refused if n of the extra bookings show up.
-  var bad: List<Integer> = [@bad_ways(outcomes, grade, 0)]
-  var shows: List<Integer> = [Integer.from_int(1)]
-  var all_ways = @all_ways()
+  var all_ways = @all_ways(), taken = 0
   loop {
-    bad.push(@bad_ways(outcomes, grade, bad.size))
-    var next = List.filled(shows.size + 1, Integer.from_int(0))
-    for n, ways in shows {
-      next[n] = next[n].add(ways.mul_int(million - chance))
-      next[n + 1] = next[n + 1].add(ways.mul_int(chance))
+    var bad_ways = Integer.from_int(0)
+    for edit extras in all_extras {
+      extras.bad.push(@bad_ways(extras.outcomes, grade, taken + 1))
+      var next = List.filled(taken + 2, Integer.from_int(0))
+      for n, ways in extras.shows {
+        next[n] = next[n].add(ways.mul_int(million - extras.chance))
+        next[n + 1] = next[n + 1].add(ways.mul_int(extras.chance))
+      }
+
+      for n, ways in next { bad_ways = bad_ways.add(ways.mul(extras.bad[n])) }
+      extras.shows = next
     }
 
-    var bad_ways = Integer.from_int(0)
-    for n, ways in next { bad_ways = bad_ways.add(ways.mul(bad[n])) }
     all_ways = all_ways.mul_int(million)
-    if bad_ways.mul_int(million).compare(all_ways.mul_int(limit)) > 0 { return shows.size - 1 }
-    shows = next
+    if bad_ways.mul_int(million).compare(all_ways.mul_int(limit)) > 0 { return taken }
+    taken += 1
   }
 }
 

@@ -35,75 +35,68 @@ proof fn a_booking_adds_risk(waiting: Int, below: [Step], extra: Booking, above:
   }
 }
 
-proof fn cancel_factor(limit: Chance, factor: Int, part: Int, larger_part: Int, whole: Int) {
-  require factor > 0, larger_part >= factor * part, limit.covers(larger_part, factor * whole)
-  claim limit.covers(part, whole)
-}
+proof fn one_fewer_is_safer(scenario: Scenario, at: Int, count: Int, policy: Policy) {
+  require count > 0
+  claim share_of_risk(scenario, at, count - 1, policy)
+    .is_at_most(share_of_risk(scenario, at, count, policy))
 
-proof fn one_fewer_is_within(policy: Policy, below: [Step], above: [Step], count: Int) {
-  require count > 0, is_within(below + singles(count, policy.new_chance) + above, policy.limit)
-  claim is_within(below + singles(count - 1, policy.new_chance) + above, policy.limit)
-
-  chance = policy.new_chance
-  extra = Booking { size: 1, chance }
-  longer = below + singles(count, chance) + above
-  shorter = below + singles(count - 1, chance) + above
-  rest = singles(count - 1, chance) + above
-  a_booking_adds_risk(0, below, extra, rest)
-  only_waiting_matters([], longer, :anyone_refused)
-  prove all_ways(longer) == (chance.yes + chance.no) * all_ways(shorter) by {
+  grades = scenario.night.grades
+  if 0 <= at <= grades.size {
+    chance = scenario.new_chance else policy.new_chance
+    below = steps_of(grades[..at])
+    above = steps_of(grades[at..])
+    a_booking_adds_risk(0, below, Booking { size: 1, chance }, singles(count - 1, chance) + above)
+    only_waiting_matters([], with_extras(grades, at, count, chance), :anyone_refused)
+    only_waiting_matters([], with_extras(grades, at, count - 1, chance), :anyone_refused)
     ways_with_extras(below, above, count, chance)
     ways_with_extras(below, above, count - 1, chance)
   }
-
-  cancel_factor(
-    policy.limit,
-    chance.yes + chance.no,
-    total(shorter, :anyone_refused),
-    total(longer, :anyone_refused),
-    all_ways(shorter),
-  )
 }
 
-proof fn fewer_are_within(policy: Policy, below: [Step], above: [Step], fewer: Int, more: Int) {
+proof fn one_fewer_is_within(scenarios: [Scenario], at: Int, count: Int, policy: Policy) {
+  require count > 0, can_take(scenarios, at, count, policy)
+  claim can_take(scenarios, at, count - 1, policy)
+
+  fewer = scenarios.map(scenario => share_of_risk(scenario, at, count - 1, policy))
+  more = scenarios.map(scenario => share_of_risk(scenario, at, count, policy))
+  prove every index, share in fewer { share.is_at_most(more[index]) } by {
+    one_fewer_is_safer(scenarios[index], at, count, policy)
+  }
+
+  ratio.larger_terms_make_a_larger_sum(fewer, more)
+}
+
+proof fn fewer_are_within(scenarios: [Scenario], at: Int, fewer: Int, more: Int, policy: Policy) {
   require 0 <= fewer <= more
   decreases more
-  claim if is_within(below + singles(more, policy.new_chance) + above, policy.limit) {
-    is_within(below + singles(fewer, policy.new_chance) + above, policy.limit)
-  }
+  claim if can_take(scenarios, at, more, policy) { can_take(scenarios, at, fewer, policy) }
 
-  if fewer < more and is_within(below + singles(more, policy.new_chance) + above, policy.limit) {
-    one_fewer_is_within(policy, below, above, more)
-    fewer_are_within(policy, below, above, fewer, more - 1)
+  if fewer < more and can_take(scenarios, at, more, policy) {
+    one_fewer_is_within(scenarios, at, more, policy)
+    fewer_are_within(scenarios, at, fewer, more - 1, policy)
   }
 }
 
-proof fn search_is_enough(policy: Policy, most: Int, below: [Step], above: [Step]) {
-  require most >= 0
-  require most == 0 or is_within(below + singles(most, policy.new_chance) + above, policy.limit)
-  require not is_within(below + singles(most + 1, policy.new_chance) + above, policy.limit)
-  claim is_most(most, below, above, policy)
+proof fn search_is_enough(most: Int, scenarios: [Scenario], at: Int, policy: Policy) {
+  require most == 0 or (most > 0 and can_take(scenarios, at, most, policy))
+  require not can_take(scenarios, at, most + 1, policy)
+  claim is_most(most, scenarios, at, policy)
 
   prove every count: Size {
-    if count > 0 {
-      is_within(below + singles(count, policy.new_chance) + above, policy.limit) == (count <= most)
-    }
+    if count > 0 { can_take(scenarios, at, count, policy) == (count <= most) }
   } by {
-    // Risk only grows with the count, so the two sides settle all the other counts.
+    // Risk only grows with the count, so the two sides of the edge settle all the other counts.
     if count <= most {
-      fewer_are_within(policy, below, above, count, most)
+      fewer_are_within(scenarios, at, count, most, policy)
     } else {
-      fewer_are_within(policy, below, above, most + 1, count)
+      fewer_are_within(scenarios, at, most + 1, count, policy)
     }
   }
 }
 
-proof fn no_room_when_over(policy: Policy, most: Int, grades: [Grade], at: Int) {
-  require 0 <= at <= grades.size
-  require is_most(most, steps_of(grades[..at]), steps_of(grades[at..]), policy)
-  claim most == 0 or is_within(steps_of(grades), policy.limit)
+proof fn no_room_when_over(most: Int, scenarios: [Scenario], at: Int, policy: Policy) {
+  require is_most(most, scenarios, at, policy)
+  claim most == 0 or is_within(overall(scenarios, :anyone_refused), policy.limit)
 
-  below = steps_of(grades[..at])
-  above = steps_of(grades[at..])
-  if most > 0 { one_fewer_is_within(policy, below, above, 1) }
+  if most > 0 { one_fewer_is_within(scenarios, at, 1, policy) }
 }
