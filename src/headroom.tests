@@ -1,3 +1,4 @@
+import ./compensation { Compensation }
 import ./night_file
 import ./odds { odds_of }
 import ./slow_model { AnyChance, AnyHotel, AnyWeathers, Hotel, Party, SmallHotel, percent }
@@ -100,7 +101,8 @@ test "booking a suggestion keeps a mid-sized hotel within the limit, and one mor
   grade = each(0..3)
   extra = extras_for(night, "5%", "85%")[grade]
   for more in 0..=1 {
-    risk = odds_of(night_file.parse("{night}booking 1 g{grade} 85% x{extra + more}").night).risk
+    booked = night_file.parse("{night}booking 1 g{grade} 85% x{extra + more}").night
+    risk = odds_of(booked, Compensation { cents: 0 }).risk
     expect (risk.numerator.mul_int(20).compare(risk.denominator) <= 0) == (more == 0)
   }
 }

@@ -1,6 +1,7 @@
 // What the answers mean: totals over every outcome. Only claims use this module.
+import ./compensation { Compensation }
 import ./forecast { Scenario }
-import ./night { Step, steps_of }
+import ./night { Night, Step, steps_of }
 import ./outcome { refused }
 import ./ratio { Ratio, sum_of }
 
@@ -51,6 +52,20 @@ pub spec fn overall(scenarios: [Scenario], score: Score) -> Ratio {
   sum_of(
     scenarios.map(
       scenario => average(steps_of(scenario.night.grades), score).weighted(scenario.chance)
+    )
+  )
+}
+
+// The expected compensation, in whole units of money.
+pub spec fn cost(night: Night, amount: Compensation) -> Ratio {
+  rooms = average(steps_of(night.grades), :rooms_refused)
+  Ratio { part: rooms.part * amount.cents, whole: rooms.whole * 100 }
+}
+
+pub spec fn overall_cost(scenarios: [Scenario], amount: Compensation) -> Ratio {
+  sum_of(
+    scenarios.map(
+      scenario => cost(scenario.night, scenario.compensation else amount).weighted(scenario.chance)
     )
   )
 }

@@ -1,16 +1,22 @@
-// The exact chance of turning guests away, and the rooms that are refused on average.
+// The exact chance of turning guests away, and what's refused and paid on average.
 import big { Integer }
+import ./compensation { Compensation }
+import ./forecast { Scenario }
 import ./fraction { Fraction }
-import ./meaning { all_ways, only_waiting_matters, total }
+import ./meaning { all_ways, average, cost, only_waiting_matters, overall, overall_cost }
 import ./night { Night, Step, steps_of }
 import ./overflow { Overflow, mix, stands_in, values }
 
-pub data Odds { risk: Fraction, rooms_refused: Fraction }
+pub data Odds { risk: Fraction, rooms_refused: Fraction, compensation: Fraction }
 
-pub fn odds_of(night: Night) -> Odds {
-  spec night_steps = steps_of(night.grades)
-  claim result.risk.is_ratio(total(night_steps, :anyone_refused), all_ways(night_steps))
-  claim result.rooms_refused.is_ratio(total(night_steps, :rooms_refused), all_ways(night_steps))
+pub spec fn Odds.are_for(self, night: Night, amount: Compensation) -> Bool {
+  @risk.ratio() == average(steps_of(night.grades), :anyone_refused)
+    and @rooms_refused.ratio() == average(steps_of(night.grades), :rooms_refused)
+    and @compensation.ratio() == cost(night, amount)
+}
+
+pub fn odds_of(night: Night, amount: Compensation) -> Odds {
+  claim result.are_for(night, amount)
 
   steps = night.steps()
   var overflow = Overflow()
@@ -30,10 +36,40 @@ pub fn odds_of(night: Night) -> Odds {
   proof only_waiting_matters([], steps, :anyone_refused)
   proof only_waiting_matters([], steps, :rooms_refused)
   denominator = count_all_ways(steps)
+  average_refused = Fraction { numerator: rooms_refused, denominator }
   Odds {
     risk: Fraction { numerator: bad_ways, denominator },
-    rooms_refused: Fraction { numerator: rooms_refused, denominator },
+    rooms_refused: average_refused,
+    compensation: average_refused.times(amount.cents, 100),
   }
+}
+
+pub data AllOdds { whole_night: Odds, by_scenario: List<Odds> }
+
+// `amount` is for the scenarios that don't give their own.
+pub fn odds_across(scenarios: [Scenario], amount: Compensation) -> AllOdds {
+  claim result.by_scenario.size == scenarios.size
+  claim every at, own in result.by_scenario {
+    own.are_for(scenarios[at].night, scenarios[at].compensation else amount)
+  }
+
+  claim result.whole_night.risk.ratio().equals(overall(scenarios, :anyone_refused))
+  claim result.whole_night.rooms_refused.ratio().equals(overall(scenarios, :rooms_refused))
+  claim result.whole_night.compensation.ratio().equals(overall_cost(scenarios, amount))
+
+  by_scenario =
+    scenarios.map(scenario => odds_of(scenario.night, scenario.compensation else amount))
+  whole_night = Odds {
+    risk: weighted_sum(by_scenario.map(own => own.risk), scenarios),
+    rooms_refused: weighted_sum(by_scenario.map(own => own.rooms_refused), scenarios),
+    compensation: weighted_sum(by_scenario.map(own => own.compensation), scenarios),
+  }
+
+  AllOdds { whole_night, by_scenario }
+}
+
+fn weighted_sum(figures: [Fraction], scenarios: [Scenario]) -> Fraction {
+  fraction.sum(List.filled_by(scenarios.size, at => figures[at].weighted(scenarios[at].chance)))
 }
 
 pub fn count_all_ways(steps: [Step]) -> Integer {

@@ -5,7 +5,9 @@ fn Fraction.equals(self, numerator: Int, denominator: Int) -> Bool {
   @numerator.mul_int(denominator) == @denominator.mul_int(numerator)
 }
 
-fn odds_for(text: Str) -> Odds { odds_of(night_file.parse(text).night) }
+fn odds_for(text: Str) -> Odds {
+  odds_of(night_file.parse(text).night, Compensation { cents: 0 })
+}
 
 fn Fraction.is_average(self, hotel: Hotel, score: fn(Int) -> Int) -> Bool {
   @numerator.mul(hotel.all_ways()) == @denominator.mul(hotel.total(score))

@@ -1,70 +1,92 @@
 // Words the answers for the desk.
+import printf { replace_control_chars }
 import unicode
 import ./chance { Chance }
 import ./compensation { Compensation }
-import ./forecast { Forecast, possibilities_of }
+import ./forecast { Forecast, Scenario, possibilities_of }
 import ./fraction { Fraction, rounding_up }
 import ./headroom { Policy, extra_bookings, is_most, is_within }
-import ./meaning { all_ways, total }
+import ./meaning { cost, overall, overall_cost }
 import ./night { Night, steps_of }
 import ./numeral { is_at_least, is_exactly, is_rounded, places_in }
-import ./odds { odds_of }
+import ./odds { Odds, odds_across }
 import ./outcome
+import ./ratio { Ratio }
 
 const places = 4
 const alignments: [unicode.Align] = [:left, :right, :right, :right]
 
 pub type Digits = rounded | exact
 
-// The risk is `bad_ways` out of `ways`. It's printed exactly, or else it says that it's rounded up.
-spec fn shows_risk(text: [u8], bad_ways: Int, ways: Int, digits: Digits) -> Bool {
+// A risk is printed exactly, or else it says that it's rounded up.
+spec fn shows_risk(text: [u8], risk: Ratio, digits: Digits) -> Bool {
   (number, note) = text.cut('%')
   if note is some(rest) and rest == " (rounded up)" {
     digits is :rounded
-      and is_rounded(number, 100 * bad_ways, ways, 4, :ceiling)
-      and not is_exactly(number, 100 * bad_ways, ways)
+      and is_rounded(number, 100 * risk.part, risk.whole, 4, :ceiling)
+      and not is_exactly(number, 100 * risk.part, risk.whole)
   } else {
-    text == number + "%" and is_exactly(number, 100 * bad_ways, ways)
+    text == number + "%" and is_exactly(number, 100 * risk.part, risk.whole)
   }
 }
 
-spec fn shows_average(text: [u8], part: Int, whole: Int, decimals: Int, digits: Digits) -> Bool {
+spec fn shows_average(text: [u8], value: Ratio, decimals: Int, digits: Digits) -> Bool {
   match digits {
-    :rounded => is_rounded(text, part, whole, decimals, :half_up) and places_in(text) == decimals
-    :exact => is_exactly(text, part, whole)
+    :rounded =>
+      is_rounded(text, value.part, value.whole, decimals, :half_up) and places_in(text) == decimals
+    :exact => is_exactly(text, value.part, value.whole)
   }
 }
 
-// Whether `text` gives the true risk, verdict, expected rooms refused and compensation.
+// Whether `text` gives the whole night's true risk, verdict, expected rooms refused and
+// compensation.
 pub spec fn tells_odds(
   text: [u8],
-  night: Night,
+  scenarios: [Scenario],
   compensation: Compensation,
   limit: Chance,
   digits: Digits,
 ) -> Bool {
-  steps = steps_of(night.grades)
-  ways = all_ways(steps)
-  verdict = if is_within(meaning.average(steps, :anyone_refused), limit) {
-    "within"
-  } else {
-    "OVER"
-  }
-
+  verdict = if is_within(overall(scenarios, :anyone_refused), limit) { "within" } else { "OVER" }
   any risk: Text, rooms: Text, owed: Text {
     text
         == "Chance of turning anyone away: {risk}, {verdict} the limit of {limit}\n"
           + "Expected rooms refused: {rooms}\nExpected compensation: {owed}\n"
-      and shows_risk(risk, total(steps, :anyone_refused), ways, digits)
-      and shows_average(rooms, total(steps, :rooms_refused), ways, 4, digits)
+      and shows_risk(risk, overall(scenarios, :anyone_refused), digits)
+      and shows_average(rooms, overall(scenarios, :rooms_refused), 4, digits)
+      and shows_average(owed, overall_cost(scenarios, compensation), 2, digits)
+  }
+}
+
+// Whether `text` gives the true figures if this scenario happens.
+spec fn tells_scenario(
+  text: [u8],
+  scenario: Scenario,
+  compensation: Compensation,
+  digits: Digits,
+) -> Bool {
+  steps = steps_of(scenario.night.grades)
+  any risk: Text, rooms: Text, owed: Text {
+    text == scenario_heading(scenario) + "risk {risk}, rooms refused {rooms}, compensation {owed}\n"
+      and shows_risk(risk, meaning.average(steps, :anyone_refused), digits)
+      and shows_average(rooms, meaning.average(steps, :rooms_refused), 4, digits)
       and shows_average(
         owed,
-        total(steps, :rooms_refused) * compensation.cents,
-        ways * 100,
+        cost(scenario.night, scenario.compensation else compensation),
         2,
         digits,
       )
   }
+}
+
+spec fn tells_scenarios(
+  lines: [Text],
+  scenarios: [Scenario],
+  compensation: Compensation,
+  digits: Digits,
+) -> Bool {
+  lines.size == scenarios.size
+    and every at, line in lines { tells_scenario(line, scenarios[at], compensation, digits) }
 }
 
 pub fn report(
@@ -73,41 +95,56 @@ pub fn report(
   policy: Policy,
   digits: Digits,
 ) -> Text {
-  claim any odds: Text, full_house: Text, rows: List<List<Text>> {
-    result == laid_out(odds, full_house, rows, policy.new_chance)
-      and tells_odds(odds, forecast.night, compensation, policy.limit, digits)
+  claim any odds: Text, full_house: Text, scenarios: List<Text>, rows: List<List<Text>> {
+    result == laid_out(odds, full_house, scenarios, rows, new_chances(forecast, policy))
+      and tells_odds(odds, possibilities_of(forecast), compensation, policy.limit, digits)
       and tells_worst_case(full_house, forecast.night)
+      and tells_scenarios(scenarios, forecast.scenarios, compensation, digits)
       and are_rows_for(rows, forecast, policy)
   }
 
-  odds = odds_lines(forecast.night, compensation, policy.limit, digits)
-  laid_out(odds, worst_case(forecast.night), grade_rows(forecast, policy), policy.new_chance)
+  odds = odds_across(forecast.possibilities(), compensation)
+  scenarios = List.filled_by(
+    forecast.scenarios.size,
+    at => scenario_line(forecast.scenarios[at], odds.by_scenario[at], digits),
+  )
+  laid_out(
+    odds_lines(odds.whole_night, policy.limit, digits),
+    worst_case(forecast.night),
+    scenarios,
+    grade_rows(forecast, policy),
+    new_chances(forecast, policy),
+  )
 }
 
-fn laid_out(odds: Str, full_house: Str, rows: [List<Text>], new_chance: Chance) -> Text {
+fn laid_out(
+  odds: Str,
+  full_house: Str,
+  scenarios: [Text],
+  rows: [List<Text>],
+  footnote: Str,
+) -> Text {
   claim result.starts_with(odds)
   claim result.contains(full_house)
+  claim result.contains(scenarios.join(""))
   claim result.contains(unicode.format_table(rows, alignments))
 
+  gap = if scenarios.is_empty() { "" } else { "\n" }
   """
     {odds}If everyone arrives: {full_house}
 
-    {unicode.format_table(rows, alignments)}
-    Each extra booking is for one room, and shows up with a chance of {new_chance}.
-    A grade's number holds only if no other grade takes any.
+    {scenarios.join("")}{gap}{unicode.format_table(rows, alignments)}
+    {footnote}A grade's number holds only if no other grade takes any.
 
     """
 }
 
-fn odds_lines(night: Night, compensation: Compensation, limit: Chance, digits: Digits) -> Text {
-  claim tells_odds(result, night, compensation, limit, digits)
-
-  odds = odds_of(night)
+fn odds_lines(odds: Odds, limit: Chance, digits: Digits) -> Text {
   is_within_limit = limit.is_at_least(odds.risk.numerator, odds.risk.denominator)
   verdict = if is_within_limit { "within" } else { "OVER" }
   risk = percent(odds.risk, digits)
   rooms = average(odds.rooms_refused, places, digits)
-  owed = average(odds.rooms_refused.times(compensation.cents, 100), 2, digits)
+  owed = average(odds.compensation, 2, digits)
   """
     Chance of turning anyone away: {risk}, {verdict} the limit of {limit}
     Expected rooms refused: {rooms}
@@ -116,14 +153,32 @@ fn odds_lines(night: Night, compensation: Compensation, limit: Chance, digits: D
     """
 }
 
+fn scenario_line(scenario: Scenario, odds: Odds, digits: Digits) -> Text {
+  risk = percent(odds.risk, digits)
+  rooms = average(odds.rooms_refused, places, digits)
+  owed = average(odds.compensation, 2, digits)
+  scenario_heading(scenario) + "risk {risk}, rooms refused {rooms}, compensation {owed}\n"
+}
+
+// A name's control characters are replaced, as they are in the table, since they could hide a risk.
+fn scenario_heading(scenario: Scenario) -> Text {
+  "If {replace_control_chars(scenario.name)} ({scenario.chance}): "
+}
+
+fn new_chances(forecast: Forecast, policy: Policy) -> Text {
+  var text =
+    "Each extra booking is for one room, and shows up with a chance of {policy.new_chance}.\n"
+  for scenario in forecast.scenarios {
+    if scenario.new_chance is some(own) {
+      text.add("If {replace_control_chars(scenario.name)}, that chance is {own}.\n")
+    }
+  }
+
+  text
+}
+
 fn average(value: Fraction, rounded_places: Size, digits: Digits) -> Text {
-  claim shows_average(
-    result,
-    value.numerator.value(),
-    value.denominator.value(),
-    rounded_places,
-    digits,
-  )
+  claim shows_average(result, value.ratio(), rounded_places, digits)
 
   match digits {
     :rounded => value.decimal(rounded_places, :half_up)
@@ -133,7 +188,7 @@ fn average(value: Fraction, rounded_places: Size, digits: Digits) -> Text {
 
 // A risk is rounded up, so that it never looks smaller than it is.
 fn percent(risk: Fraction, digits: Digits) -> Text {
-  claim shows_risk(result, risk.numerator.value(), risk.denominator.value(), digits)
+  claim shows_risk(result, risk.ratio(), digits)
 
   // The desk is never told of less risk than there is.
   claim is_at_least(result.bytes.cut('%').0, 100 * risk.numerator.value(), risk.denominator.value())
