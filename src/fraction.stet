@@ -19,6 +19,12 @@ pub spec fn Fraction.ratio(self) -> Ratio {
   Ratio { part: @numerator.value(), whole: @denominator.value() }
 }
 
+pub fn Fraction.from_chance(chance: Chance) -> Fraction {
+  claim result.is_ratio(chance.yes, chance.yes + chance.no)
+
+  Fraction { numerator: Integer.from_int(chance.yes), denominator: Integer.from_int(chance.ways()) }
+}
+
 pub fn Fraction.times(self, numerator: Int, denominator: Int = 1) -> Fraction {
   require numerator >= 0, denominator > 0
   claim result.is_ratio(@numerator.value() * numerator, @denominator.value() * denominator)

@@ -10,9 +10,11 @@ import ./report { report }
 
 // Works out the chance that a hotel has to turn guests away on one night.
 //
-// FILE, or else standard input, lists the grades from the lowest to the best, and the bookings:
+// FILE, or else standard input, lists the grades from the lowest to the best, the bookings, and
+// any scenarios, whose chances must add up to 100%:
 //
 //     grade NAME ROOMS
+//     scenario NAME CHANCE [new-chance CHANCE] [compensation AMOUNT]
 //     booking SIZE GRADE CHANCE [xTIMES]
 data Options {
   file: cli.FileOrDash?,

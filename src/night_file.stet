@@ -1,17 +1,22 @@
 // Reads a night from lines such as these:
 //
+//     scenario calm 90%
+//     scenario storm 10% new-chance 60%
 //     grade standard 40
 //     booking 2 standard 90% x15  # fifteen parties, each of two rooms
 part proofs/night_file
 
 import unicode
-import ./chance { Chance }
-import ./forecast { Forecast }
+import ./chance { Chance, NewChance }
+import ./compensation { Compensation }
+import ./forecast { Forecast, Scenario }
+import ./fraction { Fraction }
 import ./lines
 import ./night { Booking, Count, Grade, Night, Rooms, max_count }
 import ./night_format {
-  are_read_from, are_understood, bookings, bookings_on, heading_in, headings, is_understood, key_of,
-  lists_grade, parties_in, words_on,
+  are_read_from, are_understood, bookings, bookings_on, chances_add_up, heading_in, headings,
+  is_read_from, is_understood, key_of, lists_grade, lists_scenario, outlook_in, outlook_of,
+  outlooks, parties_in, total_chance, words_on,
 }
 
 pub type Mistake =
@@ -19,34 +24,44 @@ pub type Mistake =
   | unknown_line
   | grade_shape
   | booking_shape
+  | scenario_shape
   | bad_rooms
   | bad_size
   | bad_chance
   | bad_repeat
+  | bad_new_chance
+  | bad_compensation
   | repeated_grade(Text)
   | unknown_grade(Text)
+  | repeated_scenario(Text)
 
-pub type Invalid = line(number: Int, mistake: Mistake) | no_grades
+pub type Invalid = line(number: Int, mistake: Mistake) | wrong_total(Fraction) | no_grades
 
 fn Mistake.message(self) -> Text {
   most = max_count.with_commas()
   match self {
     :not_utf8 => "the line isn't UTF-8"
-    :unknown_line => "a line must begin with `grade` or `booking`"
+    :unknown_line => "a line must begin with `grade`, `booking` or `scenario`"
     :grade_shape => "expected `grade NAME ROOMS`, with a name of one word"
     :booking_shape => "expected `booking SIZE GRADE CHANCE`, and perhaps a repeat such as x12"
+    :scenario_shape => "expected `scenario NAME CHANCE [new-chance CHANCE] [compensation AMOUNT]`"
     :bad_rooms => "the rooms must be a whole number from 0 to {most}"
     :bad_size => "the size must be a whole number of rooms from 1 to {most}"
     :bad_chance => "the chance {Chance.misfit}"
     :bad_repeat => "a repeat must be x and a whole number from 1 to {most}"
+    :bad_new_chance => "the new chance must be above 0%"
+    :bad_compensation => "the compensation {Compensation.misfit}"
     :repeated_grade(name) => "there's already a grade named {name}"
     :unknown_grade(name) => "no grade named {name} is listed above this line"
+    :repeated_scenario(name) => "there's already a scenario named {name}"
   }
 }
 
 pub fn Invalid.message(self) -> Text {
   match self {
     :line(number, mistake) => "line {number}: {mistake.message()}"
+    :wrong_total(total) =>
+      "the scenarios' chances add up to {total.times(100).exact_decimal()}%, and not 100%"
     :no_grades => "there are no rooms: begin with a line such as `grade standard 40`"
   }
 }
@@ -56,9 +71,15 @@ const byte_order_mark = "\u{feff}"
 // The grades that have been read so far, in order, by their names' keys.
 type Grades = Map<Text, Grade>
 
+// The same for the scenarios, whose nights are empty until every line has been read.
+type Scenarios = Map<Text, Scenario>
+
 pub fn parse(input: [u8]) -> Forecast {
-  claim succeeds == (are_understood(lines_of(input)) and headings(lines_of(input)).size > 0)
-  claim if succeeds { are_read_from(result.night.grades, lines_of(input)) }
+  claim succeeds
+    == (are_understood(lines_of(input))
+      and chances_add_up(lines_of(input))
+      and headings(lines_of(input)).size > 0)
+  claim if succeeds { is_read_from(result, lines_of(input)) }
 
   // A refusal names the first line that's wrong.
   claim if fails Invalid.line(number, _) {
@@ -67,20 +88,35 @@ pub fn parse(input: [u8]) -> Forecast {
       and not are_understood(lines_of(input)[..number])
   }
 
+  // Any other refusal comes only once every line is right.
+  claim are_understood(lines_of(input)) or fails Invalid.line(_, _)
+  claim if fails Invalid.wrong_total(total) { total.ratio().equals(total_chance(lines_of(input))) }
+
   all_lines = lines_of(input)
-  var grades = Grades()
+  var grades = Grades(), scenarios = Scenarios()
   for at, line in all_lines {
     invariant are_understood(all_lines[..at]) and is_state_after(grades, all_lines[..at])
+    invariant are_scenarios_after(scenarios, all_lines[..at])
 
     spec before = grades
     proof keys_are_listed(grades, all_lines[..at])
-    read_line(edit grades, line) catch mistake { fail Invalid.line(at + 1, mistake) }
+    proof scenarios_are_listed(scenarios, all_lines[..at])
+    read_line(edit grades, edit scenarios, line) catch mistake {
+      fail Invalid.line(at + 1, mistake)
+    }
+
     proof one_more_line(before, grades, all_lines[..at], line)
     prove all_lines[..at + 1] == all_lines[..at] + [line]
   }
 
+  total = fraction.sum(scenarios.values().map(scenario => Fraction.from_chance(scenario.chance)))
+  if not scenarios.is_empty() and total.numerator != total.denominator {
+    fail Invalid.wrong_total(total)
+  }
+
   if grades.is_empty() { fail Invalid.no_grades }
-  Forecast { night: Night { grades: grades.values() } }
+  night = Night { grades: grades.values() }
+  Forecast { night, scenarios: scenarios.values().map(scenario => Scenario { ..scenario, night }) }
 }
 
 fn lines_of(input: [u8]) -> List<[u8]> {
@@ -91,13 +127,15 @@ fn lines_of(input: [u8]) -> List<[u8]> {
   lines.split(input.strip_prefix(byte_order_mark) else input)
 }
 
-fn read_line(edit grades: Grades, line: [u8]) {
-  claim succeeds == fits(line, old grades)
+fn read_line(edit grades: Grades, edit scenarios: Scenarios, line: [u8]) {
+  claim succeeds == fits(line, old grades, old scenarios)
   claim if succeeds { takes_in(old grades, grades, line) }
+  claim if succeeds { takes_in_scenario(old scenarios, scenarios, line) }
 
   (before_comment, _) = line.cut('#')
   text = before_comment.utf8() else fail Mistake.not_utf8
-  match text.words().list() {
+  words = text.words().list()
+  match words {
     [] => {}
     ["grade", name, rooms] => add_grade(edit grades, name, rooms)
     ["grade", ..] => fail Mistake.grade_shape
@@ -105,6 +143,9 @@ fn read_line(edit grades: Grades, line: [u8]) {
     ["booking", size, name, chance, times] =>
       add_bookings(edit grades, name, booking(size, chance), repeat(times))
     ["booking", ..] => fail Mistake.booking_shape
+    ["scenario", name, chance, ..] =>
+      add_scenario(edit scenarios, scenario(name, chance, words[3..]))
+    ["scenario", ..] => fail Mistake.scenario_shape
     else => fail Mistake.unknown_line
   }
 }
@@ -120,16 +161,45 @@ fn add_bookings(edit grades: Grades, name: Str, booking: Booking, times: Count) 
   grade.bookings.grow_by(times, booking)
 }
 
-fn booking(size: Str, chance: Str) -> Booking {
-  Booking {
-    size: parse_count(size) else fail Mistake.bad_size,
-    chance: Chance.read(chance) else fail Mistake.bad_chance,
+fn add_scenario(edit scenarios: Scenarios, take scenario: Scenario) {
+  key = unicode.name_key(scenario.name)
+  if scenarios.has(key) { fail Mistake.repeated_scenario(scenario.name) }
+  scenarios[key] = scenario
+}
+
+fn scenario(name: Str, chance: Str, parts: [Str]) -> Scenario {
+  plain = Scenario { name, chance: read_chance(chance), night: Night { grades: [] } }
+  match parts {
+    [] => plain
+    ["new-chance", new] => Scenario { ..plain, new_chance: read_new_chance(new) }
+    ["compensation", amount] => Scenario { ..plain, compensation: read_amount(amount) }
+    ["new-chance", new, "compensation", amount]
+      | ["compensation", amount, "new-chance", new] => Scenario {
+        ..plain,
+        new_chance: read_new_chance(new),
+        compensation: read_amount(amount),
+      }
+    else => fail Mistake.scenario_shape
   }
+}
+
+fn booking(size: Str, chance: Str) -> Booking {
+  Booking { size: parse_count(size) else fail Mistake.bad_size, chance: read_chance(chance) }
 }
 
 fn repeat(word: Str) -> Count {
   digits = word.strip_prefix("x") else fail Mistake.bad_repeat
   parse_count(digits) else fail Mistake.bad_repeat
+}
+
+fn read_chance(word: Str) -> Chance { Chance.read(word) else fail Mistake.bad_chance }
+
+fn read_new_chance(word: Str) -> NewChance {
+  NewChance.of(read_chance(word)) else fail Mistake.bad_new_chance
+}
+
+fn read_amount(word: Str) -> Compensation {
+  Compensation.read(word) else fail Mistake.bad_compensation
 }
 
 fn parse_rooms(word: Str) -> Rooms? { Rooms.of(try word.parse_digits(10)) }

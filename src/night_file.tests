@@ -68,11 +68,55 @@ test "a line that can't be understood is refused, with its number" {
   expect mistake_in("booking 1 b 5%\ngrade b 1") == :unknown_grade("b")
 }
 
+test "scenarios keep their order, and each has its own parts and the whole night" {
+  parts = each("new-chance 50% compensation 99.50", "compensation 99.50 new-chance 50%")
+  forecast = parse("scenario Suite 50% {parts}\ngrade suite 1\nbooking 1 suite 5%\nscenario b 50%")
+  (night, half) = (forecast.night, Chance { yes: 1, no: 1 })
+  expect night == parse("grade suite 1\nbooking 1 suite 5%").night
+  expect forecast.scenarios == [
+    Scenario {
+      name: "Suite",
+      chance: half,
+      night,
+      new_chance: half,
+      compensation: Compensation { cents: 9950 },
+    },
+    Scenario { name: "b", chance: half, night },
+  ]
+}
+
+test "a scenario with a part that's missing, left over or invalid is refused" {
+  expect mistake_in(each("scenario", "scenario s", "scenario s 100% new-chance")) == :scenario_shape
+  expect mistake_in("scenario s 100% {each("x2", "limit 5%", "compensation 1 2")}")
+    == :scenario_shape
+  twice = each("new-chance 5% ", "compensation 1 ").repeat(2)
+  expect mistake_in("scenario s 100% {twice}") == :scenario_shape
+  expect mistake_in("scenario {each("s 100", "s 101%", "bad storm 100%")}") == :bad_chance
+  expect mistake_in("scenario s 100% new-chance {each("0.9", "101%")}") == :bad_chance
+  expect mistake_in("scenario s 100% new-chance 0%") == :bad_new_chance
+  expect mistake_in("scenario s 100% compensation {each("-1", "1.500", "1,500")}")
+    == :bad_compensation
+}
+
+expect parse("scenario s 50%\nscenario S 50%") fails :line(2, :repeated_scenario("S"))
+
+test "scenarios that don't add up to 100% are refused with their sum, after any wrong line" {
+  (scenarios, sum) = each(
+    ("scenario a 66.6666%\nscenario b 33.3333%", "99.9999%"),
+    ("scenario a 100%\nscenario b 0.0001%", "100.0001%"),
+    ("scenario a 100%\nscenario b 100%", "200%"),
+    ("scenario a 0%\nscenario b 0%", "0%"),
+  )
+  expect parse("{scenarios}{each("", "\ngrade a 1")}") fails invalid
+    and invalid.message() == "the scenarios' chances add up to {sum}, and not 100%"
+  expect parse("{scenarios}\noops") fails :line(3, :unknown_line)
+}
+
 test "the largest numbers are accepted" {
   expect mistake_in("grade b 100000\nbooking 100000 b 100% x100000") is none
 }
 
-expect parse(each("", "# nothing yet\n")) fails :no_grades
+expect parse(each("", "# nothing yet\n", "scenario a 100%")) fails :no_grades
 
 test "damaged input is read or refused, and never panics" (position: u8, new_byte: u8?) {
   var input = copy "grade a 2 # note\nbooking 1 a 92.5% x3\n".bytes

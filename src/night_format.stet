@@ -1,10 +1,16 @@
 // What the lines of a night say, as README.md defines them. Only claims use this module.
 import unicode
 import ./chance { Chance }
+import ./compensation { Compensation }
+import ./forecast { Forecast, Scenario }
 import ./night { Booking, Grade }
+import ./ratio { Ratio, sum_of }
 
 // A `grade` line, or the same parts of a Grade.
 pub spec data Heading { name: List<u8>, rooms: Int }
+
+// A `scenario` line, or the same parts of a Scenario.
+pub spec data Outlook { name: List<u8>, chance: Chance, new_chance: Chance?, amount: Compensation? }
 
 // A `booking` line.
 pub spec data Parties { grade_key: List<u8>, booking: Booking, times: Int }
@@ -30,6 +36,20 @@ pub spec fn chance_in(word: [u8]) -> Chance? {
   }
 }
 
+pub spec fn new_chance_in(word: [u8]) -> Chance? {
+  if chance_in(word) is some(chance) and chance.yes > 0 { chance } else { none }
+}
+
+pub spec fn amount_in(word: [u8]) -> Compensation? {
+  if word.size <= Size.max_items()
+      and word.utf8() is some(text)
+      and Compensation.read(text) returns _ {
+    Compensation.read(text)
+  } else {
+    none
+  }
+}
+
 pub spec fn number_in(word: [u8], least: Int) -> Int? {
   if word.parse_digits(10) is some(number) and least <= number <= 100_000 { number } else { none }
 }
@@ -43,6 +63,30 @@ pub spec fn heading_in(words: [[u8]]) -> Heading? {
   Heading { name: words[1], rooms: try number_in(words[2], 0) }
 }
 
+// The word that follows `label`, among a scenario's two optional parts.
+spec fn value_of(label: [u8], parts: [[u8]]) -> [u8]? {
+  if parts.size >= 2 and parts[0] == label { return parts[1] }
+  if parts.size >= 4 and parts[2] == label { parts[3] } else { none }
+}
+
+pub spec fn outlook_in(words: [[u8]]) -> Outlook? {
+  if words.size < 3 or words[0] != "scenario" { return none }
+  new_chance = value_of("new-chance", words[3..])
+  amount = value_of("compensation", words[3..])
+
+  // No word is left over.
+  used = 3 + (if new_chance is none { 0 } else { 2 }) + (if amount is none { 0 } else { 2 })
+  if words.size != used { return none }
+  if new_chance is some(word) and new_chance_in(word) is none { return none }
+  if amount is some(word) and amount_in(word) is none { return none }
+  Outlook {
+    name: words[1],
+    chance: try chance_in(words[2]),
+    new_chance: if new_chance is some(word) { new_chance_in(word) } else { none },
+    amount: if amount is some(word) { amount_in(word) } else { none },
+  }
+}
+
 pub spec fn parties_in(words: [[u8]]) -> Parties? {
   if words.size < 4 or words.size > 5 or words[0] != "booking" { return none }
   Parties {
@@ -54,6 +98,10 @@ pub spec fn parties_in(words: [[u8]]) -> Parties? {
 
 pub spec fn headings(lines: [[u8]]) -> [Heading] {
   lines.flat_map(line => if heading_in(words_on(line)) is some(heading) { [heading] } else { [] })
+}
+
+pub spec fn outlooks(lines: [[u8]]) -> [Outlook] {
+  lines.flat_map(line => if outlook_in(words_on(line)) is some(outlook) { [outlook] } else { [] })
 }
 
 pub spec fn bookings_on(line: [u8], grade_key: [u8]) -> [Booking] {
@@ -72,11 +120,16 @@ pub spec fn lists_grade(lines: [[u8]], key: [u8]) -> Bool {
   any heading in headings(lines) { key_of(heading.name) == key }
 }
 
-// A line is blank, or lists a new grade, or books a grade that's listed above it.
+pub spec fn lists_scenario(lines: [[u8]], key: [u8]) -> Bool {
+  any outlook in outlooks(lines) { key_of(outlook.name) == key }
+}
+
+// A line is blank, or lists a new grade or scenario, or books a grade that's listed above it.
 pub spec fn is_understood(line: [u8], above: [[u8]]) -> Bool {
   words = words_on(line)
   if line.cut('#').0.utf8() is none { return false }
   if heading_in(words) is some(heading) { return not lists_grade(above, key_of(heading.name)) }
+  if outlook_in(words) is some(outlook) { return not lists_scenario(above, key_of(outlook.name)) }
   if parties_in(words) is some(parties) { return lists_grade(above, parties.grade_key) }
   words.size == 0
 }
@@ -92,4 +145,32 @@ pub spec fn are_read_from(grades: [Grade], lines: [[u8]]) -> Bool {
       and grade.rooms == headings(lines)[at].rooms
       and grade.bookings == bookings(lines, key_of(grade.name))
   }
+}
+
+pub spec fn total_chance(lines: [[u8]]) -> Ratio {
+  sum_of(outlooks(lines).map(outlook => Ratio {
+    part: outlook.chance.yes,
+    whole: outlook.chance.yes + outlook.chance.no,
+  }))
+}
+
+// There are no scenarios, or else their chances add up to exactly 100%.
+pub spec fn chances_add_up(lines: [[u8]]) -> Bool {
+  outlooks(lines).size == 0 or total_chance(lines).part == total_chance(lines).whole
+}
+
+pub spec fn outlook_of(scenario: Scenario) -> Outlook {
+  Outlook {
+    name: scenario.name,
+    chance: scenario.chance,
+    new_chance: scenario.new_chance,
+    amount: scenario.compensation,
+  }
+}
+
+// The scenarios are those that the lines list, in order, and each has the whole night.
+pub spec fn is_read_from(forecast: Forecast, lines: [[u8]]) -> Bool {
+  are_read_from(forecast.night.grades, lines)
+    and forecast.scenarios.map(scenario => outlook_of(scenario)) == outlooks(lines)
+    and every scenario in forecast.scenarios { are_read_from(scenario.night.grades, lines) }
 }

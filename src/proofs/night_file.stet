@@ -10,11 +10,21 @@ spec fn has_key(grades: Grades, key: [u8]) -> Bool {
   any entry in grades.entry_list() { entry.key == key }
 }
 
-// The same as `is_understood`, from the grades so far.
-spec fn fits(line: [u8], grades: Grades) -> Bool {
+spec fn are_scenarios_after(scenarios: Scenarios, read: [[u8]]) -> Bool {
+  scenarios.values().map(scenario => outlook_of(scenario)) == outlooks(read)
+    and (every entry in scenarios.entry_list() { entry.key == key_of(entry.value.name) })
+}
+
+spec fn has_scenario(scenarios: Scenarios, key: [u8]) -> Bool {
+  any entry in scenarios.entry_list() { entry.key == key }
+}
+
+// The same as `is_understood`, from the grades and scenarios so far.
+spec fn fits(line: [u8], grades: Grades, scenarios: Scenarios) -> Bool {
   words = words_on(line)
   if line.cut('#').0.utf8() is none { return false }
   if heading_in(words) is some(heading) { return not has_key(grades, key_of(heading.name)) }
+  if outlook_in(words) is some(outlook) { return not has_scenario(scenarios, key_of(outlook.name)) }
   if parties_in(words) is some(parties) { return has_key(grades, parties.grade_key) }
   words.size == 0
 }
@@ -39,6 +49,21 @@ spec fn takes_in(before: Grades, after: Grades, line: [u8]) -> Bool {
     } else {
       now.size == was.size
     }
+}
+
+spec fn takes_in_scenario(before: Scenarios, after: Scenarios, line: [u8]) -> Bool {
+  was = before.entry_list()
+  now = after.entry_list()
+  outlook = outlook_in(words_on(line)) else return now == was
+  now.size == was.size + 1
+    and now[..was.size] == was
+    and now[was.size].key == key_of(outlook.name)
+    and outlook_of(now[was.size].value) == outlook
+}
+
+proof fn scenarios_are_listed(scenarios: Scenarios, read: [[u8]]) {
+  require are_scenarios_after(scenarios, read)
+  claim every key: List<u8> { has_scenario(scenarios, key) == lists_scenario(read, key) }
 }
 
 proof fn keys_are_listed(grades: Grades, read: [[u8]]) {
