@@ -15,7 +15,7 @@ import ./report { report }
 //
 //     grade NAME ROOMS
 //     scenario NAME CHANCE [new-chance CHANCE] [compensation AMOUNT]
-//     booking SIZE GRADE CHANCE [xTIMES]
+//     booking SIZE GRADE CHANCE [xTIMES] [if SCENARIO CHANCE]...
 data Options {
   file: cli.FileOrDash?,
   // what the hotel pays for each room that it refuses, such as 1500 or 99.50

@@ -3,7 +3,7 @@
 //     scenario calm 90%
 //     scenario storm 10% new-chance 60%
 //     grade standard 40
-//     booking 2 standard 90% x15  # fifteen parties, each of two rooms
+//     booking 2 standard 90% x15 if storm 55%  # fifteen parties, each of two rooms
 part proofs/night_file
 
 import unicode
@@ -12,11 +12,12 @@ import ./compensation { Compensation }
 import ./forecast { Forecast, Scenario }
 import ./fraction { Fraction }
 import ./lines
-import ./night { Booking, Count, Grade, Night, Rooms, max_count }
+import ./listing { ListedBooking, ListedGrade, OwnChance, night_in }
+import ./night { Booking, Count, Night, Rooms, max_count }
 import ./night_format {
-  are_read_from, are_understood, bookings, bookings_on, chances_add_up, heading_in, headings,
-  is_read_from, is_understood, key_of, lists_grade, lists_scenario, outlook_in, outlook_of,
-  outlooks, parties_in, total_chance, words_on,
+  IfPart, are_understood, chances_add_up, heading_in, headings, ifs_in, is_read_from, is_understood,
+  key_of, lists_grade, lists_scenario, name_no_scenario_twice, outlook_in, outlook_of, outlooks,
+  parties_in, parties_of, parties_on, total_chance, words_on,
 }
 
 pub type Mistake =
@@ -34,6 +35,8 @@ pub type Mistake =
   | repeated_grade(Text)
   | unknown_grade(Text)
   | repeated_scenario(Text)
+  | unknown_scenario(Text)
+  | repeated_if(Text)
 
 pub type Invalid = line(number: Int, mistake: Mistake) | wrong_total(Fraction) | no_grades
 
@@ -43,7 +46,8 @@ fn Mistake.message(self) -> Text {
     :not_utf8 => "the line isn't UTF-8"
     :unknown_line => "a line must begin with `grade`, `booking` or `scenario`"
     :grade_shape => "expected `grade NAME ROOMS`, with a name of one word"
-    :booking_shape => "expected `booking SIZE GRADE CHANCE`, and perhaps a repeat such as x12"
+    :booking_shape => "expected `booking SIZE GRADE CHANCE`, and perhaps a repeat such as x12, "
+      + "and then any parts such as `if storm 60%`"
     :scenario_shape => "expected `scenario NAME CHANCE [new-chance CHANCE] [compensation AMOUNT]`"
     :bad_rooms => "the rooms must be a whole number from 0 to {most}"
     :bad_size => "the size must be a whole number of rooms from 1 to {most}"
@@ -54,6 +58,8 @@ fn Mistake.message(self) -> Text {
     :repeated_grade(name) => "there's already a grade named {name}"
     :unknown_grade(name) => "no grade named {name} is listed above this line"
     :repeated_scenario(name) => "there's already a scenario named {name}"
+    :unknown_scenario(name) => "no scenario named {name} is listed above this line"
+    :repeated_if(name) => "this booking already has a chance for {name}"
   }
 }
 
@@ -69,7 +75,7 @@ pub fn Invalid.message(self) -> Text {
 const byte_order_mark = "\u{feff}"
 
 // The grades that have been read so far, in order, by their names' keys.
-type Grades = Map<Text, Grade>
+type Grades = Map<Text, ListedGrade>
 
 // The same for the scenarios, whose nights are empty until every line has been read.
 type Scenarios = Map<Text, Scenario>
@@ -115,8 +121,15 @@ pub fn parse(input: [u8]) -> Forecast {
   }
 
   if grades.is_empty() { fail Invalid.no_grades }
-  night = Night { grades: grades.values() }
-  Forecast { night, scenarios: scenarios.values().map(scenario => Scenario { ..scenario, night }) }
+  forecast_of(grades.values(), scenarios)
+}
+
+fn forecast_of(grades: [ListedGrade], scenarios: Scenarios) -> Forecast {
+  Forecast {
+    night: night_in(grades, none),
+    scenarios: scenarios.entry_list()
+      .map(entry => Scenario { ..entry.value, night: night_in(grades, entry.key) }),
+  }
 }
 
 fn lines_of(input: [u8]) -> List<[u8]> {
@@ -139,9 +152,8 @@ fn read_line(edit grades: Grades, edit scenarios: Scenarios, line: [u8]) {
     [] => {}
     ["grade", name, rooms] => add_grade(edit grades, name, rooms)
     ["grade", ..] => fail Mistake.grade_shape
-    ["booking", size, name, chance] => add_bookings(edit grades, name, booking(size, chance), 1)
-    ["booking", size, name, chance, times] =>
-      add_bookings(edit grades, name, booking(size, chance), repeat(times))
+    ["booking", size, name, chance, ..] =>
+      add_booking(edit grades, name, booking(size, chance, words[4..], scenarios))
     ["booking", ..] => fail Mistake.booking_shape
     ["scenario", name, chance, ..] =>
       add_scenario(edit scenarios, scenario(name, chance, words[3..]))
@@ -153,12 +165,12 @@ fn read_line(edit grades: Grades, edit scenarios: Scenarios, line: [u8]) {
 fn add_grade(edit grades: Grades, name: Str, rooms: Str) {
   key = unicode.name_key(name)
   if grades.has(key) { fail Mistake.repeated_grade(name) }
-  grades[key] = Grade { name, rooms: parse_rooms(rooms) else fail Mistake.bad_rooms }
+  grades[key] = ListedGrade { name, rooms: parse_rooms(rooms) else fail Mistake.bad_rooms }
 }
 
-fn add_bookings(edit grades: Grades, name: Str, booking: Booking, times: Count) {
+fn add_booking(edit grades: Grades, name: Str, take booking: ListedBooking) {
   edit grade = grades.get(unicode.name_key(name)) else fail Mistake.unknown_grade(name)
-  grade.bookings.grow_by(times, booking)
+  grade.bookings.push(booking)
 }
 
 fn add_scenario(edit scenarios: Scenarios, take scenario: Scenario) {
@@ -183,8 +195,31 @@ fn scenario(name: Str, chance: Str, parts: [Str]) -> Scenario {
   }
 }
 
-fn booking(size: Str, chance: Str) -> Booking {
-  Booking { size: parse_count(size) else fail Mistake.bad_size, chance: read_chance(chance) }
+fn booking(size: Str, chance: Str, parts: [Str], scenarios: Scenarios) -> ListedBooking {
+  has_repeat = parts.size > 0 and parts[0] != "if"
+  if_words = if has_repeat { parts[1..] } else { parts }
+  if if_words.size % 3 != 0 { fail Mistake.booking_shape }
+  ListedBooking {
+    booking: Booking {
+      size: parse_count(size) else fail Mistake.bad_size,
+      chance: read_chance(chance),
+    },
+    times: if has_repeat { repeat(parts[0]) } else { 1 },
+    ifs: read_ifs(if_words, scenarios),
+  }
+}
+
+fn read_ifs(words: [Str], scenarios: Scenarios) -> List<OwnChance> {
+  var ifs = List<OwnChance>()
+  for part in words.chunks(3) {
+    ["if", name, chance] = part else fail Mistake.booking_shape
+    scenario_key = unicode.name_key(name)
+    if not scenarios.has(scenario_key) { fail Mistake.unknown_scenario(name) }
+    if ifs.any(own => own.scenario_key == scenario_key) { fail Mistake.repeated_if(name) }
+    ifs.push(OwnChance { scenario_key, chance: read_chance(chance) })
+  }
+
+  ifs
 }
 
 fn repeat(word: Str) -> Count {

@@ -1,3 +1,5 @@
+import ./night { Grade }
+
 test "grades keep their order, and each booking goes to the grade that it names" {
   night = parse("""
     # Friday
@@ -112,6 +114,56 @@ test "scenarios that don't add up to 100% are refused with their sum, after any 
   expect parse("{scenarios}\noops") fails :line(3, :unknown_line)
 }
 
+fn chances_in(night: Night) -> List<Text> {
+  night.grades.flat_map(grade => grade.bookings.map(booking => "{booking.chance}"))
+}
+
+test "a booking has its `if` chance in that scenario, and its first chance in every other" {
+  forecast = parse("""
+    scenario if 50%
+    grade a 1
+    scenario x2 0%
+    booking 1 a 1% x2 {each("if IF 2% if X2 3%", "if x2 3% if if 2%")}
+    scenario a 50%
+    booking 1 a 4% if a 5%
+    """)
+  expect chances_in(forecast.night) == ["1%", "1%", "4%"]
+  expect forecast.scenarios.map(scenario => chances_in(scenario.night).join(" "))
+    == ["2% 2% 4%", "3% 3% 4%", "1% 1% 5%"]
+}
+
+test "an `if` that's incomplete, misplaced, repeated or for no scenario above it is refused" {
+  (parts, expected) = each(
+    ("if", Mistake.booking_shape),
+    ("if s", :booking_shape),
+    ("if 5%", :booking_shape),
+    ("s 5%", :booking_shape),
+    ("IF s 5%", :booking_shape),
+    ("x2 when s 5%", :booking_shape),
+    ("if s 5% x2", :booking_shape),
+    ("if s 5% if", :booking_shape),
+    ("if s 5", :bad_chance),
+    ("x0 if s 5%", :bad_repeat),
+    ("if s 5% if S 5%", :repeated_if("S")),
+    ("if a 5%", :unknown_scenario("a")),
+    ("if s 5% if later 5%", :unknown_scenario("later")),
+  )
+  expect parse("grade a 1\nscenario s 50%\nbooking 1 a 5% {parts}\nscenario later 50%") fails :line(
+    3,
+    mistake,
+  ) and mistake == expected
+}
+
+expect mistake_in("booking 1 a 5% if s 5%") == :unknown_scenario("s")
+
+test "damaged scenarios are read or refused, and never panic" (position: u8, new_byte: u8?) {
+  check_damaged(
+    "scenario s 100% new-chance 9% compensation 1.5\ngrade a 2\nbooking 1 a 9% x3 if s 5%\n",
+    position,
+    new_byte,
+  )
+}
+
 test "the largest numbers are accepted" {
   expect mistake_in("grade b 100000\nbooking 100000 b 100% x100000") is none
 }
@@ -119,7 +171,11 @@ test "the largest numbers are accepted" {
 expect parse(each("", "# nothing yet\n", "scenario a 100%")) fails :no_grades
 
 test "damaged input is read or refused, and never panics" (position: u8, new_byte: u8?) {
-  var input = copy "grade a 2 # note\nbooking 1 a 92.5% x3\n".bytes
+  check_damaged("grade a 2 # note\nbooking 1 a 92.5% x3\n", position, new_byte)
+}
+
+fn check_damaged(sample: Str, position: u8, new_byte: u8?) {
+  var input = copy sample.bytes
   index = Int(position) % input.size
   if new_byte is some(byte) { input[index] = byte } else { input.truncate(index) }
   _ = parse(input) catch invalid { expect not invalid.message().is_empty() }

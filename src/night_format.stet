@@ -12,8 +12,10 @@ pub spec data Heading { name: List<u8>, rooms: Int }
 // A `scenario` line, or the same parts of a Scenario.
 pub spec data Outlook { name: List<u8>, chance: Chance, new_chance: Chance?, amount: Compensation? }
 
-// A `booking` line.
-pub spec data Parties { grade_key: List<u8>, booking: Booking, times: Int }
+pub spec data IfPart { scenario_key: List<u8>, chance: Chance }
+
+// A `booking` line, apart from its grade.
+pub spec data Parties { booking: Booking, times: Int, ifs: List<IfPart> }
 
 pub spec fn words_on(line: [u8]) -> [[u8]] { line.cut('#').0.word_list() }
 
@@ -87,12 +89,26 @@ pub spec fn outlook_in(words: [[u8]]) -> Outlook? {
   }
 }
 
+// The words come in threes, such as `if storm 60%`.
+pub spec fn ifs_in(words: [[u8]]) -> [IfPart]? {
+  decreases words.size
+
+  if words.size == 0 { return [] }
+  last = words.size - 3
+  if last < 0 or words[last] != "if" { return none }
+  part = IfPart { scenario_key: key_of(words[last + 1]), chance: try chance_in(words[last + 2]) }
+  (try ifs_in(words[..last])) + [part]
+}
+
 pub spec fn parties_in(words: [[u8]]) -> Parties? {
-  if words.size < 4 or words.size > 5 or words[0] != "booking" { return none }
+  claim result is none or words.size >= 4
+
+  if words.size < 4 or words[0] != "booking" { return none }
+  has_repeat = words.size > 4 and words[4] != "if"
   Parties {
-    grade_key: key_of(words[2]),
     booking: Booking { size: try number_in(words[1], 1), chance: try chance_in(words[3]) },
-    times: if words.size == 5 { try times_in(words[4]) } else { 1 },
+    times: if has_repeat { try times_in(words[4]) } else { 1 },
+    ifs: try ifs_in(if has_repeat { words[5..] } else { words[4..] }),
   }
 }
 
@@ -104,16 +120,26 @@ pub spec fn outlooks(lines: [[u8]]) -> [Outlook] {
   lines.flat_map(line => if outlook_in(words_on(line)) is some(outlook) { [outlook] } else { [] })
 }
 
-pub spec fn bookings_on(line: [u8], grade_key: [u8]) -> [Booking] {
-  if parties_in(words_on(line)) is some(parties) and parties.grade_key == grade_key {
-    range_list(0, parties.times).map(_ => parties.booking)
-  } else {
-    []
-  }
+pub spec fn parties_on(line: [u8], grade_key: [u8]) -> [Parties] {
+  words = words_on(line)
+  if parties_in(words) is some(parties) and key_of(words[2]) == grade_key { [parties] } else { [] }
 }
 
-pub spec fn bookings(lines: [[u8]], grade_key: [u8]) -> [Booking] {
-  lines.flat_map(line => bookings_on(line, grade_key))
+pub spec fn parties_of(lines: [[u8]], grade_key: [u8]) -> [Parties] {
+  lines.flat_map(line => parties_on(line, grade_key))
+}
+
+// A booking has its `if` chance in that scenario, and its first chance in every other, or in none.
+pub spec fn booking_in(parties: Parties, scenario_key: [u8]?) -> Booking {
+  key = scenario_key else return parties.booking
+  at = parties.ifs.find_where(part => part.scenario_key == key) else return parties.booking
+  Booking { size: parties.booking.size, chance: parties.ifs[at].chance }
+}
+
+pub spec fn bookings_in(all_parties: [Parties], scenario_key: [u8]?) -> [Booking] {
+  all_parties.flat_map(
+    parties => range_list(0, parties.times).map(_ => booking_in(parties, scenario_key))
+  )
 }
 
 pub spec fn lists_grade(lines: [[u8]], key: [u8]) -> Bool {
@@ -124,13 +150,25 @@ pub spec fn lists_scenario(lines: [[u8]], key: [u8]) -> Bool {
   any outlook in outlooks(lines) { key_of(outlook.name) == key }
 }
 
-// A line is blank, or lists a new grade or scenario, or books a grade that's listed above it.
+pub spec fn name_no_scenario_twice(ifs: [IfPart]) -> Bool {
+  every later in 0..ifs.size {
+    every earlier in 0..later { ifs[earlier].scenario_key != ifs[later].scenario_key }
+  }
+}
+
+// A line is blank, or lists a new grade or scenario, or is a booking whose grade and scenarios are
+// listed above it.
 pub spec fn is_understood(line: [u8], above: [[u8]]) -> Bool {
   words = words_on(line)
   if line.cut('#').0.utf8() is none { return false }
   if heading_in(words) is some(heading) { return not lists_grade(above, key_of(heading.name)) }
   if outlook_in(words) is some(outlook) { return not lists_scenario(above, key_of(outlook.name)) }
-  if parties_in(words) is some(parties) { return lists_grade(above, parties.grade_key) }
+  if parties_in(words) is some(parties) {
+    return lists_grade(above, key_of(words[2]))
+      and name_no_scenario_twice(parties.ifs)
+      and every part in parties.ifs { lists_scenario(above, part.scenario_key) }
+  }
+
   words.size == 0
 }
 
@@ -139,11 +177,11 @@ pub spec fn are_understood(lines: [[u8]]) -> Bool {
 }
 
 // The grades are those that the lines list, in order, and each has all the bookings that name it.
-pub spec fn are_read_from(grades: [Grade], lines: [[u8]]) -> Bool {
+pub spec fn are_read_from(grades: [Grade], lines: [[u8]], scenario_key: [u8]?) -> Bool {
   grades.size == headings(lines).size and every at, grade in grades {
     grade.name == headings(lines)[at].name
       and grade.rooms == headings(lines)[at].rooms
-      and grade.bookings == bookings(lines, key_of(grade.name))
+      and grade.bookings == bookings_in(parties_of(lines, key_of(grade.name)), scenario_key)
   }
 }
 
@@ -168,9 +206,12 @@ pub spec fn outlook_of(scenario: Scenario) -> Outlook {
   }
 }
 
-// The scenarios are those that the lines list, in order, and each has the whole night.
+// The scenarios are those that the lines list, in order, and each has the whole night at its own
+// chances.
 pub spec fn is_read_from(forecast: Forecast, lines: [[u8]]) -> Bool {
-  are_read_from(forecast.night.grades, lines)
+  are_read_from(forecast.night.grades, lines, none)
     and forecast.scenarios.map(scenario => outlook_of(scenario)) == outlooks(lines)
-    and every scenario in forecast.scenarios { are_read_from(scenario.night.grades, lines) }
+    and every scenario in forecast.scenarios {
+      are_read_from(scenario.night.grades, lines, key_of(scenario.name))
+    }
 }

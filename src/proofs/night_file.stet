@@ -2,8 +2,12 @@
 part of night_file
 
 spec fn is_state_after(grades: Grades, read: [[u8]]) -> Bool {
-  are_read_from(grades.values(), read)
-    and (every entry in grades.entry_list() { entry.key == key_of(entry.value.name) })
+  grades.size == headings(read).size and every at, entry in grades.entry_list() {
+    entry.key == key_of(entry.value.name)
+      and entry.value.name == headings(read)[at].name
+      and entry.value.rooms == headings(read)[at].rooms
+      and entry.value.parties() == parties_of(read, entry.key)
+  }
 }
 
 spec fn has_key(grades: Grades, key: [u8]) -> Bool {
@@ -19,13 +23,20 @@ spec fn has_scenario(scenarios: Scenarios, key: [u8]) -> Bool {
   any entry in scenarios.entry_list() { entry.key == key }
 }
 
+spec fn ifs_fit(ifs: [IfPart], scenarios: Scenarios) -> Bool {
+  name_no_scenario_twice(ifs) and every part in ifs { has_scenario(scenarios, part.scenario_key) }
+}
+
 // The same as `is_understood`, from the grades and scenarios so far.
 spec fn fits(line: [u8], grades: Grades, scenarios: Scenarios) -> Bool {
   words = words_on(line)
   if line.cut('#').0.utf8() is none { return false }
   if heading_in(words) is some(heading) { return not has_key(grades, key_of(heading.name)) }
   if outlook_in(words) is some(outlook) { return not has_scenario(scenarios, key_of(outlook.name)) }
-  if parties_in(words) is some(parties) { return has_key(grades, parties.grade_key) }
+  if parties_in(words) is some(parties) {
+    return has_key(grades, key_of(words[2])) and ifs_fit(parties.ifs, scenarios)
+  }
+
   words.size == 0
 }
 
@@ -38,7 +49,7 @@ spec fn takes_in(before: Grades, after: Grades, line: [u8]) -> Bool {
       now[at].key == was[at].key
         and now[at].value.name == was[at].value.name
         and now[at].value.rooms == was[at].value.rooms
-        and now[at].value.bookings == was[at].value.bookings + bookings_on(line, was[at].key)
+        and now[at].value.parties() == was[at].value.parties() + parties_on(line, was[at].key)
     })
     and if heading_in(words_on(line)) is some(heading) {
       now.size == was.size + 1
@@ -73,7 +84,7 @@ proof fn keys_are_listed(grades: Grades, read: [[u8]]) {
 
 proof fn no_bookings_before_grade(read: [[u8]], key: [u8]) {
   require are_understood(read), not lists_grade(read, key)
-  claim bookings(read, key).size == 0
+  claim parties_of(read, key).size == 0
 }
 
 proof fn one_more_line(before: Grades, after: Grades, read: [[u8]], line: [u8]) {
