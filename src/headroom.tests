@@ -37,23 +37,6 @@ test "the suggestions match for one to six grades, and any chances" (
   check_extras(hotel.model(), limit.as_limit(), new_chance.as_new_chance())
 }
 
-fn chance_of(millionths: Int) -> Chance {
-  Chance.read(percent(millionths)) else panic("that's a chance")
-}
-
-fn check_scenarios(hotel: Hotel, limit: Int, new_chance: Int) {
-  scenarios = hotel.scenarios.map(weather => Scenario {
-    name: "",
-    chance: chance_of(weather.chance),
-    night: night_file.parse(hotel.given(weather).file()).night,
-    new_chance: if weather.new_chance is some(own) { chance_of(own) } else { none },
-  })
-
-  policy = Policy { limit: chance_of(limit), new_chance: chance_of(new_chance) }
-  expect extra_bookings(Forecast { night: scenarios[0].night, scenarios }, policy)
-    == List.filled_by(hotel.rooms.size, grade => hotel.most_extra(grade, new_chance, limit))
-}
-
 test "with scenarios, each suggestion is the last that keeps the whole night within the limit" (
   hotel: SmallHotel,
   scenarios: AnyWeathers,
@@ -61,7 +44,7 @@ test "with scenarios, each suggestion is the last that keeps the whole night wit
   quarters: NewQuarters,
 ) {
   set_time_limit(120s)
-  check_scenarios(hotel.model().with_scenarios(scenarios), limit * 62_500, quarters * 250_000)
+  check_extras(hotel.model().with_scenarios(scenarios), limit * 62_500, quarters * 250_000)
 }
 
 test "a risk that equals the limit is within it" {

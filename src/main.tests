@@ -1,6 +1,6 @@
 // These tests run the real main on a simulated machine.
 import server/scenarios { CommandResult, run_command }
-import ./slow_model { AnyChance, AnyHotel, Hotel, SmallHotel, million }
+import ./slow_model { AnyChance, AnyHotel, AnyWeathers, Hotel, SmallHotel, million }
 import ./slow_report { Terms, expected_report }
 
 const inn = """
@@ -397,4 +397,22 @@ test "the help shows how to write a scenario and an `if`" with scenarios {
     expect help.contains("scenario NAME CHANCE [new-chance CHANCE] [compensation AMOUNT]\n")
     expect help.contains("booking SIZE GRADE CHANCE [xTIMES] [if SCENARIO CHANCE]...\n")
   })
+}
+
+test "a small hotel's report with scenarios is the slow model's" (
+  hotel: SmallHotel,
+  listed: AnyWeathers,
+  drawn: AnyTerms,
+) with scenarios {
+  set_time_limit(120s)
+  check_report(hotel.model().with_scenarios(listed), drawn)
+}
+
+test "any hotel's report with scenarios is the slow model's" (
+  hotel: AnyHotel,
+  listed: AnyWeathers,
+  drawn: AnyTerms,
+) with scenarios {
+  set_time_limit(300s)
+  check_report(hotel.model().with_scenarios(listed), drawn)
 }

@@ -117,13 +117,36 @@ pub fn Hotel.with_scenarios(self, drawn: AnyWeathers) -> Hotel {
 
 pub fn percent(chance: Int) -> Text { "{chance / 10_000}.{(chance % 10_000).zero_pad(4)}%" }
 
+pub fn amount(cents: Int) -> Text { "{cents / 100}.{(cents % 100).zero_pad(2)}" }
+
+fn Weather.line(self, index: Int) -> Text {
+  var parts = List<Text>()
+  if @new_chance is some(chance) { parts.push("new-chance {percent(chance)}") }
+  if @cents is some(cents) { parts.push("compensation {amount(cents)}") }
+  if index % 2 == 1 { parts.reverse() }
+  "scenario S{index} {percent(@chance)} {parts.join(" ")}\n"
+}
+
+// A scenario is listed only once a booking is about to name it, or else at the end.
 pub fn Hotel.file(self) -> Text {
-  var file = ""
+  var file = "", listed = 0
   for grade, rooms in @rooms { file.add("grade g{grade} {rooms}\n") }
-  for party in @parties {
-    file.add("booking {party.size} g{party.grade} {percent(party.chance)}\n")
+  for at, party in @parties {
+    var ifs = List<Text>()
+    for index, scenario in @scenarios {
+      own = scenario.ifs[at] else continue
+      ifs.push("if s{index} {percent(own)}")
+      while listed <= index {
+        file.add(@scenarios[listed].line(listed))
+        listed += 1
+      }
+    }
+
+    if at % 2 == 1 { ifs.reverse() }
+    file.add("booking {party.size} g{party.grade} {percent(party.chance)} {ifs.join(" ")}\n")
   }
 
+  for index in listed..@scenarios.size { file.add(@scenarios[index].line(index)) }
   file
 }
 
@@ -172,6 +195,19 @@ pub fn Hotel.total(self, score: fn(Int) -> Int) -> Integer {
   var total = Integer.from_int(0)
   for outcome in @weathers().flat_map(scenario => @outcomes(scenario)) {
     total = total.add(outcome.ways.mul_int(score(rooms_refused(@rooms, outcome.demand))))
+  }
+
+  total
+}
+
+// Adds up the cents that are owed, over all the ways.
+pub fn Hotel.owed(self, usual_cents: Int) -> Integer {
+  var total = Integer.from_int(0)
+  for scenario in @weathers() {
+    cents = scenario.cents else usual_cents
+    for outcome in @outcomes(scenario) {
+      total = total.add(outcome.ways.mul_int(rooms_refused(@rooms, outcome.demand) * cents))
+    }
   }
 
   total

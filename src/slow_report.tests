@@ -6,7 +6,7 @@ import ./slow_model { Hotel, rooms_refused }
 pub data Terms { limit: Int, new_chance: Int, cents: Int, is_exact: Bool }
 
 pub fn Terms.options(self) -> Text {
-  amount = "{@cents / 100}.{(@cents % 100).zero_pad(2)}"
+  amount = slow_model.amount(@cents)
   chances = "--limit {slow_model.percent(@limit)} --new-chance {slow_model.percent(@new_chance)}"
   "{chances} --compensation {amount}{if @is_exact { " --exact" } else { "" }}"
 }
@@ -41,18 +41,38 @@ fn short_percent(chance: Int) -> Text {
   "{Ratio { part: Integer.from_int(chance), whole: Integer.from_int(10_000) }.all_digits()}%"
 }
 
-fn risk_line(hotel: Hotel, terms: Terms) -> Text {
+fn risk(hotel: Hotel, terms: Terms) -> Text {
   (millionths, has_more) = hotel.risk()
-  risk = if has_more and not terms.is_exact {
+  if has_more and not terms.is_exact {
     "{short_percent(millionths + 1)} (rounded up)"
   } else {
     bad_ways = hotel.total(refused => min(refused, 1))
     "{Ratio { part: bad_ways.mul_int(100), whole: hotel.all_ways() }.all_digits()}%"
   }
+}
 
+fn average_refused(hotel: Hotel, terms: Terms) -> Text {
+  Ratio { part: hotel.total(rooms => rooms), whole: hotel.all_ways() }.average(4, terms)
+}
+
+fn owed(hotel: Hotel, cents: Int, terms: Terms) -> Text {
+  Ratio { part: hotel.owed(cents), whole: hotel.all_ways().mul_int(100) }.average(2, terms)
+}
+
+fn scenario_line(hotel: Hotel, index: Int, terms: Terms) -> Text {
+  scenario = hotel.scenarios[index]
+  plain = hotel.given(scenario)
+  "If S{index} ({short_percent(scenario.chance)}): risk {risk(plain, terms)}, "
+    + "rooms refused {average_refused(plain, terms)}, "
+    + "compensation {owed(plain, scenario.cents else terms.cents, terms)}"
+}
+
+fn risk_line(hotel: Hotel, terms: Terms) -> Text {
+  (millionths, has_more) = hotel.risk()
   is_over = millionths > terms.limit or (millionths == terms.limit and has_more)
   verdict = if is_over { "OVER" } else { "within" }
-  "Chance of turning anyone away: {risk}, {verdict} the limit of {short_percent(terms.limit)}"
+  limit = short_percent(terms.limit)
+  "Chance of turning anyone away: {risk(hotel, terms)}, {verdict} the limit of {limit}"
 }
 
 fn booked(hotel: Hotel, grade: Int) -> Int {
@@ -67,20 +87,16 @@ fn full_house_line(hotel: Hotel) -> Text {
 }
 
 pub fn expected_report(hotel: Hotel, terms: Terms) -> Text {
-  refused = Ratio { part: hotel.total(rooms => rooms), whole: hotel.all_ways() }
-  owed = Ratio {
-    part: hotel.total(rooms => rooms * terms.cents),
-    whole: refused.whole.mul_int(100),
-  }
-
   var lines: List<Text> = [
     risk_line(hotel, terms),
-    "Expected rooms refused: {refused.average(4, terms)}",
-    "Expected compensation: {owed.average(2, terms)}",
+    "Expected rooms refused: {average_refused(hotel, terms)}",
+    "Expected compensation: {owed(hotel, terms.cents, terms)}",
     full_house_line(hotel),
     "",
-    "Grade  Rooms  Rooms booked  Extra bookings",
   ]
+  for index in 0..hotel.scenarios.size { lines.push(scenario_line(hotel, index, terms)) }
+  if not hotel.scenarios.is_empty() { lines.push("") }
+  lines.push("Grade  Rooms  Rooms booked  Extra bookings")
   for grade, rooms in hotel.rooms {
     extra = hotel.most_extra(grade, terms.new_chance, terms.limit)
     lines.push("g{grade}{cell(rooms, 10)}{cell(booked(hotel, grade), 14)}{cell(extra, 16)}")
@@ -88,6 +104,11 @@ pub fn expected_report(hotel: Hotel, terms: Terms) -> Text {
 
   chance = short_percent(terms.new_chance)
   lines.push("\nEach extra booking is for one room, and shows up with a chance of {chance}.")
+  for index, scenario in hotel.scenarios {
+    own = scenario.new_chance else continue
+    lines.push("If S{index}, that chance is {short_percent(own)}.")
+  }
+
   lines.push("A grade's number holds only if no other grade takes any.\n")
   lines.join("\n")
 }
