@@ -6,7 +6,7 @@ import ./chance { Chance }
 import ./numeral {
   are_digits, is_at_least, is_exactly, is_numeral, is_rounded, places_in, units_in,
 }
-import ./ratio { Ratio, sum_of }
+import ./ratio { Ratio, adding_to_equals, ratio_of, sum_of }
 
 pub data Fraction { numerator: Integer, denominator: Integer }
   where numerator.sign() >= 0, denominator.sign() > 0
@@ -19,8 +19,10 @@ pub spec fn Fraction.ratio(self) -> Ratio {
   Ratio { part: @numerator.value(), whole: @denominator.value() }
 }
 
+pub spec fn ratios(fractions: [Fraction]) -> [Ratio] { fractions.map(fraction => fraction.ratio()) }
+
 pub fn Fraction.from_chance(chance: Chance) -> Fraction {
-  claim result.is_ratio(chance.yes, chance.yes + chance.no)
+  claim result.ratio() == ratio_of(chance)
 
   Fraction { numerator: Integer.from_int(chance.yes), denominator: Integer.from_int(chance.ways()) }
 }
@@ -42,13 +44,18 @@ pub fn Fraction.weighted(self, chance: Chance) -> Fraction {
 }
 
 pub fn sum(fractions: [Fraction]) -> Fraction {
-  claim result.ratio().equals(sum_of(fractions.map(fraction => fraction.ratio())))
+  claim result.ratio().equals(sum_of(ratios(fractions)))
 
   var total = Fraction { numerator: Integer.from_int(0), denominator: Integer.from_int(1) }
   for at, fraction in fractions {
-    invariant total.ratio().equals(sum_of(fractions[..at].map(done => done.ratio())))
+    invariant total.ratio().equals(sum_of(ratios(fractions[..at])))
 
+    spec before = total.ratio()
     total = total.plus(fraction)
+    proof adding_to_equals(before, sum_of(ratios(fractions[..at])), fraction.ratio(), total.ratio())
+    prove ratios(fractions[..at + 1]) == ratios(fractions[..at]) + [fraction.ratio()]
+    prove sum_of(ratios(fractions[..at + 1]))
+      == sum_of(ratios(fractions[..at])).plus(fraction.ratio())
   }
 
   total

@@ -6,15 +6,17 @@ part proofs/headroom
 import ./chance { Chance, Limit, NewChance }
 import ./cut { Cut, singles, ways_with_extras, with_extras }
 import ./forecast { Forecast, Scenario, possibilities_of }
-import ./fraction { Fraction }
-import ./meaning { average, only_waiting_matters, overall, total_from }
-import ./night { Booking, Step, steps_of }
-import ./ratio { Ratio, sum_of }
+import ./fraction { Fraction, ratios }
+import ./meaning { average, only_waiting_matters, overall, score_shares, total_from }
+import ./night { Booking, Grade, Step, steps_of }
+import ./ratio {
+  Ratio, equals_compare_alike, larger_terms_make_a_larger_sum, order_carries_over, ratio_of, sum_of,
+}
 
 // `new_chance` is for the scenarios that don't give their own.
 pub data Policy { limit: Limit, new_chance: NewChance }
 
-pub spec fn is_within(risk: Ratio, limit: Chance) -> Bool { limit.covers(risk.part, risk.whole) }
+pub spec fn is_within(risk: Ratio, limit: Chance) -> Bool { risk.is_at_most(ratio_of(limit)) }
 
 // A scenario's part in the whole night's risk, if the grade `at` takes `count` more bookings.
 spec fn share_of_risk(scenario: Scenario, at: Int, count: Int, policy: Policy) -> Ratio {
@@ -23,9 +25,12 @@ spec fn share_of_risk(scenario: Scenario, at: Int, count: Int, policy: Policy) -
   average(steps, :anyone_refused).weighted(scenario.chance)
 }
 
+spec fn risk_shares(scenarios: [Scenario], at: Int, count: Int, policy: Policy) -> [Ratio] {
+  scenarios.map(scenario => share_of_risk(scenario, at, count, policy))
+}
+
 spec fn can_take(scenarios: [Scenario], at: Int, count: Int, policy: Policy) -> Bool {
-  risk = sum_of(scenarios.map(scenario => share_of_risk(scenario, at, count, policy)))
-  is_within(risk, policy.limit)
+  is_within(sum_of(risk_shares(scenarios, at, count, policy)), policy.limit)
 }
 
 // Any number of extra bookings up to `most` keeps the risk within the limit, and no larger one
@@ -122,10 +127,17 @@ fn Policy.allows(
 
   var shares = List<Fraction>()
   for index, scenario in scenarios {
+    invariant are_cut_at(cuts, scenarios, at) and shares.size == index
+    invariant every done, share in shares {
+      share.ratio() == share_of_risk(scenarios[done], at, bookings, self)
+    }
+
     own_risk = cuts[index].risk_with(bookings, scenario.new_chance else @new_chance)
     shares.push(own_risk.weighted(scenario.chance))
   }
 
   risk = fraction.sum(shares)
+  prove ratios(shares) == risk_shares(scenarios, at, bookings, self)
+  proof equals_compare_alike(risk.ratio(), sum_of(ratios(shares)), ratio_of(@limit))
   @limit.is_at_least(risk.numerator, risk.denominator)
 }

@@ -1,7 +1,7 @@
 // The grades and bookings as they're written, and the plain night that they make in a scenario.
 import ./chance { Chance }
 import ./night { Booking, Count, Grade, Night, Rooms }
-import ./night_format { IfPart, Parties, bookings_in }
+import ./night_format { IfPart, Parties, booking_in, bookings_in }
 
 // An `if` part.
 pub data OwnChance { scenario_key: Text, chance: Chance }
@@ -15,8 +15,10 @@ pub spec fn OwnChance.if_part(self) -> IfPart {
   IfPart { scenario_key: @scenario_key, chance: @chance }
 }
 
+pub spec fn if_parts(ifs: [OwnChance]) -> [IfPart] { ifs.map(own => own.if_part()) }
+
 pub spec fn ListedBooking.parties(self) -> Parties {
-  Parties { booking: @booking, times: @times, ifs: @ifs.map(own => own.if_part()) }
+  Parties { booking: @booking, times: @times, ifs: if_parts(@ifs) }
 }
 
 pub spec fn ListedGrade.parties(self) -> [Parties] { @bookings.map(listed => listed.parties()) }
@@ -38,11 +40,19 @@ fn ListedGrade.given(self, scenario_key: Text?) -> Grade {
   claim result.bookings == bookings_in(@parties(), scenario_key)
 
   var bookings = List<Booking>()
-  for listed in @bookings { bookings.grow_by(listed.times, listed.given(scenario_key)) }
+  for at, listed in @bookings {
+    invariant bookings == bookings_in(@parties()[..at], scenario_key)
+
+    bookings.grow_by(listed.times, listed.given(scenario_key))
+    prove @parties()[..at + 1] == @parties()[..at] + [listed.parties()]
+  }
+
   Grade { name: @name, rooms: @rooms, bookings }
 }
 
 fn ListedBooking.given(self, scenario_key: Text?) -> Booking {
+  claim result == booking_in(@parties(), scenario_key)
+
   own = @ifs.first_where(own => own.scenario_key == scenario_key) else return @booking
   Booking { ..@booking, chance: own.chance }
 }

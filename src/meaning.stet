@@ -47,13 +47,15 @@ pub spec fn average(steps: [Step], score: Score) -> Ratio {
   Ratio { part: total(steps, score), whole: all_ways(steps) }
 }
 
+pub spec fn score_shares(scenarios: [Scenario], score: Score) -> [Ratio] {
+  scenarios.map(
+    scenario => average(steps_of(scenario.night.grades), score).weighted(scenario.chance)
+  )
+}
+
 // The whole night's average is each scenario's own, weighted by its chance.
 pub spec fn overall(scenarios: [Scenario], score: Score) -> Ratio {
-  sum_of(
-    scenarios.map(
-      scenario => average(steps_of(scenario.night.grades), score).weighted(scenario.chance)
-    )
-  )
+  sum_of(score_shares(scenarios, score))
 }
 
 // The expected compensation, in whole units of money.
@@ -62,12 +64,14 @@ pub spec fn cost(night: Night, amount: Compensation) -> Ratio {
   Ratio { part: rooms.part * amount.cents, whole: rooms.whole * 100 }
 }
 
-pub spec fn overall_cost(scenarios: [Scenario], amount: Compensation) -> Ratio {
-  sum_of(
-    scenarios.map(
-      scenario => cost(scenario.night, scenario.compensation else amount).weighted(scenario.chance)
-    )
+pub spec fn cost_shares(scenarios: [Scenario], amount: Compensation) -> [Ratio] {
+  scenarios.map(
+    scenario => cost(scenario.night, scenario.compensation else amount).weighted(scenario.chance)
   )
+}
+
+pub spec fn overall_cost(scenarios: [Scenario], amount: Compensation) -> Ratio {
+  sum_of(cost_shares(scenarios, amount))
 }
 
 // The same total for the steps that remain, from only the number of rooms that are waiting.

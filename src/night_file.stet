@@ -10,15 +10,16 @@ import unicode
 import ./chance { Chance, NewChance }
 import ./compensation { Compensation }
 import ./forecast { Forecast, Scenario }
-import ./fraction { Fraction }
+import ./fraction { Fraction, ratios }
 import ./lines
-import ./listing { ListedBooking, ListedGrade, OwnChance, night_in }
+import ./listing { ListedBooking, ListedGrade, OwnChance, if_parts, night_in }
 import ./night { Booking, Count, Night, Rooms, max_count }
 import ./night_format {
-  IfPart, are_understood, chances_add_up, heading_in, headings, ifs_in, is_read_from, is_understood,
-  key_of, lists_grade, lists_scenario, name_no_scenario_twice, outlook_in, outlook_of, outlooks,
-  parties_in, parties_of, parties_on, total_chance, words_on,
+  IfPart, are_read_from, are_understood, chances_add_up, heading_in, headings, if_at, ifs_in,
+  is_read_from, is_understood, key_of, lists_grade, lists_scenario, name_no_scenario_twice,
+  outlook_in, outlook_of, outlooks, parties_in, parties_of, parties_on, total_chance, words_on,
 }
+import ./ratio { Ratio, equals_compare_alike, ratio_of }
 
 pub type Mistake =
   | not_utf8
@@ -96,7 +97,9 @@ pub fn parse(input: [u8]) -> Forecast {
 
   // Any other refusal comes only once every line is right.
   claim are_understood(lines_of(input)) or fails Invalid.line(_, _)
-  claim if fails Invalid.wrong_total(total) { total.ratio().equals(total_chance(lines_of(input))) }
+  claim if are_understood(lines_of(input)) and not chances_add_up(lines_of(input)) {
+    fails Invalid.wrong_total(total) and total.ratio().equals(total_chance(lines_of(input)))
+  }
 
   all_lines = lines_of(input)
   var grades = Grades(), scenarios = Scenarios()
@@ -105,6 +108,7 @@ pub fn parse(input: [u8]) -> Forecast {
     invariant are_scenarios_after(scenarios, all_lines[..at])
 
     spec before = grades
+    spec scenarios_before = scenarios
     proof keys_are_listed(grades, all_lines[..at])
     proof scenarios_are_listed(scenarios, all_lines[..at])
     read_line(edit grades, edit scenarios, line) catch mistake {
@@ -112,24 +116,49 @@ pub fn parse(input: [u8]) -> Forecast {
     }
 
     proof one_more_line(before, grades, all_lines[..at], line)
+    proof one_more_scenario(scenarios_before, scenarios, all_lines[..at], line)
     prove all_lines[..at + 1] == all_lines[..at] + [line]
   }
 
-  total = fraction.sum(scenarios.values().map(scenario => Fraction.from_chance(scenario.chance)))
-  if not scenarios.is_empty() and total.numerator != total.denominator {
-    fail Invalid.wrong_total(total)
-  }
-
+  prove all_lines[..all_lines.size] == all_lines
+  check_total(scenarios, proof_only(all_lines))
   if grades.is_empty() { fail Invalid.no_grades }
-  forecast_of(grades.values(), scenarios)
+  forecast_of(grades, scenarios, proof_only(all_lines))
 }
 
-fn forecast_of(grades: [ListedGrade], scenarios: Scenarios) -> Forecast {
-  Forecast {
-    night: night_in(grades, none),
-    scenarios: scenarios.entry_list()
-      .map(entry => Scenario { ..entry.value, night: night_in(grades, entry.key) }),
+fn check_total(scenarios: Scenarios, read: ProofOnly<List<[u8]>>) {
+  proved require are_scenarios_after(scenarios, read)
+  claim succeeds == chances_add_up(read)
+  claim succeeds or (fails Invalid.wrong_total(total) and total.ratio().equals(total_chance(read)))
+
+  if scenarios.is_empty() { return }
+  chances = scenarios.values().map(scenario => Fraction.from_chance(scenario.chance))
+  total = fraction.sum(chances)
+  prove ratios(chances) == outlooks(read).map(outlook => ratio_of(outlook.chance))
+  proof equals_compare_alike(total.ratio(), total_chance(read), Ratio { part: 1, whole: 1 })
+  if total.numerator.compare(total.denominator) != 0 { fail Invalid.wrong_total(total) }
+}
+
+fn forecast_of(grades: Grades, scenarios: Scenarios, read: ProofOnly<List<[u8]>>) -> Forecast {
+  proved require is_state_after(grades, read) and are_scenarios_after(scenarios, read)
+  claim is_read_from(result, read)
+
+  listed = grades.values()
+  night = night_in(listed, none)
+  prove are_read_from(night.grades, read, none)
+  var filled = scenarios.values()
+  for at, entry in scenarios.entry_list() {
+    invariant filled.size == scenarios.size
+    invariant every index, scenario in filled { outlook_of(scenario) == outlooks(read)[index] }
+    invariant every scenario in filled[..at] {
+      are_read_from(scenario.night.grades, read, key_of(scenario.name))
+    }
+
+    filled[at].night = night_in(listed, entry.key)
+    prove are_read_from(filled[at].night.grades, read, key_of(filled[at].name))
   }
+
+  Forecast { night, scenarios: filled }
 }
 
 fn lines_of(input: [u8]) -> List<[u8]> {
@@ -152,12 +181,9 @@ fn read_line(edit grades: Grades, edit scenarios: Scenarios, line: [u8]) {
     [] => {}
     ["grade", name, rooms] => add_grade(edit grades, name, rooms)
     ["grade", ..] => fail Mistake.grade_shape
-    ["booking", size, name, chance, ..] =>
-      add_booking(edit grades, name, booking(size, chance, words[4..], scenarios))
+    ["booking", _, name, ..] => add_booking(edit grades, name, booking(words, scenarios))
     ["booking", ..] => fail Mistake.booking_shape
-    ["scenario", name, chance, ..] =>
-      add_scenario(edit scenarios, scenario(name, chance, words[3..]))
-    ["scenario", ..] => fail Mistake.scenario_shape
+    ["scenario", ..] => add_scenario(edit scenarios, scenario(words))
     else => fail Mistake.unknown_line
   }
 }
@@ -179,9 +205,13 @@ fn add_scenario(edit scenarios: Scenarios, take scenario: Scenario) {
   scenarios[key] = scenario
 }
 
-fn scenario(name: Str, chance: Str, parts: [Str]) -> Scenario {
+fn scenario(words: [Str]) -> Scenario {
+  claim succeeds == (outlook_in(words) is not none)
+  claim if succeeds { outlook_in(words) == outlook_of(result) }
+
+  ["scenario", name, chance, ..] = words else fail Mistake.scenario_shape
   plain = Scenario { name, chance: read_chance(chance), night: Night { grades: [] } }
-  match parts {
+  match words[3..] {
     [] => plain
     ["new-chance", new] => Scenario { ..plain, new_chance: read_new_chance(new) }
     ["compensation", amount] => Scenario { ..plain, compensation: read_amount(amount) }
@@ -195,31 +225,55 @@ fn scenario(name: Str, chance: Str, parts: [Str]) -> Scenario {
   }
 }
 
-fn booking(size: Str, chance: Str, parts: [Str], scenarios: Scenarios) -> ListedBooking {
-  has_repeat = parts.size > 0 and parts[0] != "if"
-  if_words = if has_repeat { parts[1..] } else { parts }
+fn booking(words: [Str], scenarios: Scenarios) -> ListedBooking {
+  claim succeeds == (parties_in(words) is some(parties) and ifs_fit(parties.ifs, scenarios))
+  claim if succeeds { parties_in(words) == result.parties() }
+
+  ["booking", size, _, chance, ..] = words else fail Mistake.booking_shape
+  has_repeat = words.size > 4 and words[4] != "if"
+  if_words = if has_repeat { words[5..] } else { words[4..] }
   if if_words.size % 3 != 0 { fail Mistake.booking_shape }
   ListedBooking {
     booking: Booking {
       size: parse_count(size) else fail Mistake.bad_size,
       chance: read_chance(chance),
     },
-    times: if has_repeat { repeat(parts[0]) } else { 1 },
+    times: if has_repeat { repeat(words[4]) } else { 1 },
     ifs: read_ifs(if_words, scenarios),
   }
 }
 
 fn read_ifs(words: [Str], scenarios: Scenarios) -> List<OwnChance> {
+  proved require words.size % 3 == 0
+  claim succeeds == (ifs_in(words) is some(parts) and ifs_fit(parts, scenarios))
+  claim if succeeds { ifs_in(words) == if_parts(result) }
+
   var ifs = List<OwnChance>()
-  for part in words.chunks(3) {
-    ["if", name, chance] = part else fail Mistake.booking_shape
-    scenario_key = unicode.name_key(name)
-    if not scenarios.has(scenario_key) { fail Mistake.unknown_scenario(name) }
-    if ifs.any(own => own.scenario_key == scenario_key) { fail Mistake.repeated_if(name) }
-    ifs.push(OwnChance { scenario_key, chance: read_chance(chance) })
+  for index in 0..words.size / 3 {
+    invariant ifs.size == index and ifs_fit(if_parts(ifs), scenarios)
+    invariant every done, own in ifs { if_at(words, 3 * done) == own.if_part() }
+
+    proof ifs_by_index(words)
+    own = read_if(words, 3 * index, scenarios)
+    if ifs.any(earlier => earlier.scenario_key == own.scenario_key) {
+      fail Mistake.repeated_if(words[3 * index + 1])
+    }
+
+    ifs.push(own)
   }
 
+  proof ifs_by_index(words)
   ifs
+}
+
+fn read_if(words: [Str], at: Size, scenarios: Scenarios) -> OwnChance {
+  claim succeeds == (if_at(words, at) is some(part) and has_scenario(scenarios, part.scenario_key))
+  claim if succeeds { if_at(words, at) == result.if_part() }
+
+  ["if", name, chance, ..] = words[at..] else fail Mistake.booking_shape
+  scenario_key = unicode.name_key(name)
+  if not scenarios.has(scenario_key) { fail Mistake.unknown_scenario(name) }
+  OwnChance { scenario_key, chance: read_chance(chance) }
 }
 
 fn repeat(word: Str) -> Count {

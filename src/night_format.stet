@@ -4,7 +4,7 @@ import ./chance { Chance }
 import ./compensation { Compensation }
 import ./forecast { Forecast, Scenario }
 import ./night { Booking, Grade }
-import ./ratio { Ratio, sum_of }
+import ./ratio { Ratio, ratio_of, sum_of }
 
 // A `grade` line, or the same parts of a Grade.
 pub spec data Heading { name: List<u8>, rooms: Int }
@@ -89,15 +89,17 @@ pub spec fn outlook_in(words: [[u8]]) -> Outlook? {
   }
 }
 
-// The words come in threes, such as `if storm 60%`.
-pub spec fn ifs_in(words: [[u8]]) -> [IfPart]? {
-  decreases words.size
+// The three words from `at` on, such as `if storm 60%`.
+pub spec fn if_at(words: [[u8]], at: Int) -> IfPart? {
+  if at < 0 or at + 3 > words.size or words[at] != "if" { return none }
+  IfPart { scenario_key: key_of(words[at + 1]), chance: try chance_in(words[at + 2]) }
+}
 
-  if words.size == 0 { return [] }
-  last = words.size - 3
-  if last < 0 or words[last] != "if" { return none }
-  part = IfPart { scenario_key: key_of(words[last + 1]), chance: try chance_in(words[last + 2]) }
-  (try ifs_in(words[..last])) + [part]
+// The words are `if` parts, and nothing else.
+pub spec fn ifs_in(words: [[u8]]) -> [IfPart]? {
+  parts = range_list(0, words.size / 3).map(index => if_at(words, 3 * index))
+  if words.size % 3 != 0 or any part in parts { part is none } { return none }
+  parts.map(part => part else IfPart { scenario_key: [], chance: chance.certain })
 }
 
 pub spec fn parties_in(words: [[u8]]) -> Parties? {
@@ -186,10 +188,7 @@ pub spec fn are_read_from(grades: [Grade], lines: [[u8]], scenario_key: [u8]?) -
 }
 
 pub spec fn total_chance(lines: [[u8]]) -> Ratio {
-  sum_of(outlooks(lines).map(outlook => Ratio {
-    part: outlook.chance.yes,
-    whole: outlook.chance.yes + outlook.chance.no,
-  }))
+  sum_of(outlooks(lines).map(outlook => ratio_of(outlook.chance)))
 }
 
 // There are no scenarios, or else their chances add up to exactly 100%.

@@ -2,8 +2,10 @@
 import big { Integer }
 import ./compensation { Compensation }
 import ./forecast { Scenario }
-import ./fraction { Fraction }
-import ./meaning { all_ways, average, cost, only_waiting_matters, overall, overall_cost }
+import ./fraction { Fraction, ratios, sum }
+import ./meaning {
+  all_ways, average, cost, cost_shares, only_waiting_matters, overall, overall_cost, score_shares,
+}
 import ./night { Night, Step, steps_of }
 import ./overflow { Overflow, mix, stands_in, values }
 
@@ -44,6 +46,12 @@ pub fn odds_of(night: Night, amount: Compensation) -> Odds {
   }
 }
 
+pub spec fn Odds.are_across(self, scenarios: [Scenario], amount: Compensation) -> Bool {
+  @risk.ratio().equals(overall(scenarios, :anyone_refused))
+    and @rooms_refused.ratio().equals(overall(scenarios, :rooms_refused))
+    and @compensation.ratio().equals(overall_cost(scenarios, amount))
+}
+
 pub data AllOdds { whole_night: Odds, by_scenario: List<Odds> }
 
 // `amount` is for the scenarios that don't give their own.
@@ -53,23 +61,29 @@ pub fn odds_across(scenarios: [Scenario], amount: Compensation) -> AllOdds {
     own.are_for(scenarios[at].night, scenarios[at].compensation else amount)
   }
 
-  claim result.whole_night.risk.ratio().equals(overall(scenarios, :anyone_refused))
-  claim result.whole_night.rooms_refused.ratio().equals(overall(scenarios, :rooms_refused))
-  claim result.whole_night.compensation.ratio().equals(overall_cost(scenarios, amount))
+  claim result.whole_night.are_across(scenarios, amount)
 
   by_scenario =
     scenarios.map(scenario => odds_of(scenario.night, scenario.compensation else amount))
-  whole_night = Odds {
-    risk: weighted_sum(by_scenario.map(own => own.risk), scenarios),
-    rooms_refused: weighted_sum(by_scenario.map(own => own.rooms_refused), scenarios),
-    compensation: weighted_sum(by_scenario.map(own => own.compensation), scenarios),
-  }
-
+  risks = shares(by_scenario.map(own => own.risk), scenarios)
+  rooms = shares(by_scenario.map(own => own.rooms_refused), scenarios)
+  costs = shares(by_scenario.map(own => own.compensation), scenarios)
+  prove ratios(risks) == score_shares(scenarios, :anyone_refused)
+  prove ratios(rooms) == score_shares(scenarios, :rooms_refused)
+  prove ratios(costs) == cost_shares(scenarios, amount)
+  whole_night = Odds { risk: sum(risks), rooms_refused: sum(rooms), compensation: sum(costs) }
   AllOdds { whole_night, by_scenario }
 }
 
-fn weighted_sum(figures: [Fraction], scenarios: [Scenario]) -> Fraction {
-  fraction.sum(List.filled_by(scenarios.size, at => figures[at].weighted(scenarios[at].chance)))
+// Weights each scenario's figure by its chance.
+fn shares(figures: [Fraction], scenarios: [Scenario]) -> List<Fraction> {
+  require figures.size == scenarios.size
+  claim result.size == figures.size
+  claim every at, share in result {
+    share.ratio() == figures[at].ratio().weighted(scenarios[at].chance)
+  }
+
+  List.filled_by(figures.size, at => figures[at].weighted(scenarios[at].chance))
 }
 
 pub fn count_all_ways(steps: [Step]) -> Integer {

@@ -1,4 +1,6 @@
 // Words the answers for the desk.
+part proofs/report
+
 import printf { replace_control_chars }
 import unicode
 import ./chance { Chance }
@@ -8,10 +10,10 @@ import ./fraction { Fraction, rounding_up }
 import ./headroom { Policy, extra_bookings, is_most, is_within }
 import ./meaning { cost, overall, overall_cost }
 import ./night { Night, steps_of }
-import ./numeral { is_at_least, is_exactly, is_rounded, places_in }
+import ./numeral { equals_print_alike, is_at_least, is_exactly, is_rounded, places_in }
 import ./odds { Odds, odds_across }
 import ./outcome
-import ./ratio { Ratio }
+import ./ratio { Ratio, equals_compare_alike, ratio_of }
 
 const places = 4
 const alignments: [unicode.Align] = [:left, :right, :right, :right]
@@ -103,15 +105,18 @@ pub fn report(
       and are_rows_for(rows, forecast, policy)
   }
 
-  odds = odds_across(forecast.possibilities(), compensation)
-  scenarios = List.filled_by(
-    forecast.scenarios.size,
-    at => scenario_line(forecast.scenarios[at], odds.by_scenario[at], digits),
-  )
+  possibilities = forecast.possibilities()
+  odds = odds_across(possibilities, compensation)
   laid_out(
-    odds_lines(odds.whole_night, policy.limit, digits),
+    odds_lines(
+      odds.whole_night,
+      policy.limit,
+      digits,
+      proof_only(possibilities),
+      proof_only(compensation),
+    ),
     worst_case(forecast.night),
-    scenarios,
+    scenario_lines(forecast.scenarios, odds.by_scenario, digits, proof_only(compensation)),
     grade_rows(forecast, policy),
     new_chances(forecast, policy),
   )
@@ -139,12 +144,41 @@ fn laid_out(
     """
 }
 
-fn odds_lines(odds: Odds, limit: Chance, digits: Digits) -> Text {
+fn odds_lines(
+  odds: Odds,
+  limit: Chance,
+  digits: Digits,
+  scenarios: ProofOnly<List<Scenario>>,
+  amount: ProofOnly<Compensation>,
+) -> Text {
+  proved require odds.are_across(scenarios, amount)
+  claim tells_odds(result, scenarios, amount, limit, digits)
+
   is_within_limit = limit.is_at_least(odds.risk.numerator, odds.risk.denominator)
   verdict = if is_within_limit { "within" } else { "OVER" }
   risk = percent(odds.risk, digits)
   rooms = average(odds.rooms_refused, places, digits)
   owed = average(odds.compensation, 2, digits)
+  proof equals_compare_alike(
+    odds.risk.ratio(),
+    overall(scenarios, :anyone_refused),
+    ratio_of(limit),
+  )
+  proof shows_equal_risk(risk, odds.risk.ratio(), overall(scenarios, :anyone_refused), digits)
+  proof shows_equal_average(
+    rooms,
+    odds.rooms_refused.ratio(),
+    overall(scenarios, :rooms_refused),
+    4,
+    digits,
+  )
+  proof shows_equal_average(
+    owed,
+    odds.compensation.ratio(),
+    overall_cost(scenarios, amount),
+    2,
+    digits,
+  )
   """
     Chance of turning anyone away: {risk}, {verdict} the limit of {limit}
     Expected rooms refused: {rooms}
@@ -153,7 +187,31 @@ fn odds_lines(odds: Odds, limit: Chance, digits: Digits) -> Text {
     """
 }
 
-fn scenario_line(scenario: Scenario, odds: Odds, digits: Digits) -> Text {
+fn scenario_lines(
+  scenarios: [Scenario],
+  odds: [Odds],
+  digits: Digits,
+  amount: ProofOnly<Compensation>,
+) -> List<Text> {
+  proved require odds.size >= scenarios.size
+  proved require every at, scenario in scenarios {
+    odds[at].are_for(scenario.night, scenario.compensation else amount)
+  }
+
+  claim tells_scenarios(result, scenarios, amount, digits)
+
+  List.filled_by(scenarios.size, at => scenario_line(scenarios[at], odds[at], digits, amount))
+}
+
+fn scenario_line(
+  scenario: Scenario,
+  odds: Odds,
+  digits: Digits,
+  amount: ProofOnly<Compensation>,
+) -> Text {
+  proved require odds.are_for(scenario.night, scenario.compensation else amount)
+  claim tells_scenario(result, scenario, amount, digits)
+
   risk = percent(odds.risk, digits)
   rooms = average(odds.rooms_refused, places, digits)
   owed = average(odds.compensation, 2, digits)

@@ -96,3 +96,17 @@ proof fn one_more_line(before: Grades, after: Grades, read: [[u8]], line: [u8]) 
     no_bookings_before_grade(read, key_of(heading.name))
   }
 }
+
+proof fn one_more_scenario(before: Scenarios, after: Scenarios, read: [[u8]], line: [u8]) {
+  require are_scenarios_after(before, read), takes_in_scenario(before, after, line)
+  claim are_scenarios_after(after, read + [line])
+}
+
+proof fn ifs_by_index(words: [[u8]]) {
+  require words.size % 3 == 0
+  claim (ifs_in(words) is not none)
+    == every index in 0..words.size / 3 { if_at(words, 3 * index) is not none }
+  claim if ifs_in(words) is some(parts) {
+    parts.size == words.size / 3 and every index, part in parts { if_at(words, 3 * index) == part }
+  }
+}
