@@ -1,6 +1,6 @@
 import ./compensation { Compensation }
 import ./night_file
-import ./odds { odds_of }
+import ./odds { odds_across, odds_of }
 import ./slow_model { AnyChance, AnyHotel, AnyWeathers, Hotel, Party, SmallHotel, percent }
 
 fn extras_for(text: Str, limit: Str, new_chance: Str) -> List<Int> {
@@ -88,6 +88,37 @@ test "booking a suggestion keeps a mid-sized hotel within the limit, and one mor
     risk = odds_of(booked, Compensation { cents: 0 }).risk
     expect (risk.numerator.mul_int(20).compare(risk.denominator) <= 0) == (more == 0)
   }
+}
+
+test "booking a suggestion keeps the whole night within the limit, though not every scenario" {
+  night = """
+    scenario calm 85%
+    scenario storm 10% new-chance 40%
+    scenario fair 5% new-chance 99%
+    scenario worst 0% new-chance 100%
+    grade g0 30
+    grade g1 13
+    booking 1 g0 80% x32 if storm 50% if fair 98% if worst 100%
+    booking 2 g1 75% x6 if fair 95% if worst 100%
+
+    """
+  grade = each(0..2)
+  extra = extras_for(night, "6%", "85%")[grade]
+  expect extra > 0
+  for more in 0..=1 {
+    taken = "booking 1 g{grade} 85% if storm 40% if fair 99% if worst 100%\n".repeat(extra + more)
+    odds = odds_across(night_file.parse(night + taken).scenarios, Compensation { cents: 0 })
+    limit = Chance { yes: 6, no: 94 }
+    (whole, fair) = (odds.whole_night.risk, odds.by_scenario[2].risk)
+    expect limit.is_at_least(whole.numerator, whole.denominator) == (more == 0)
+    expect not limit.is_at_least(fair.numerator, fair.denominator)
+  }
+}
+
+test "a whole night's risk that equals the limit is within it" {
+  night = "scenario a 50% new-chance 50%\nscenario b 50%\ngrade a 1"
+  expect extras_for(night, "62.5%", "100%") == [2]
+  expect extras_for(night, "62.4999%", "100%") == [1]
 }
 
 test "a huge hotel that's nearly full gets its suggestions at once" {

@@ -1,9 +1,9 @@
 // What the answers mean: totals over every outcome. Only claims use this module.
 import ./compensation { Compensation }
-import ./forecast { Scenario }
+import ./forecast { Forecast, Scenario, possibilities_of }
 import ./night { Night, Step, steps_of }
 import ./outcome { refused }
-import ./ratio { Ratio, sum_of }
+import ./ratio { Ratio, sum_of, zero_adds_nothing }
 
 // What each outcome is scored by.
 pub type Score = anyone_refused | nobody_refused | rooms_refused
@@ -72,6 +72,35 @@ pub spec fn cost_shares(scenarios: [Scenario], amount: Compensation) -> [Ratio] 
 
 pub spec fn overall_cost(scenarios: [Scenario], amount: Compensation) -> Ratio {
   sum_of(cost_shares(scenarios, amount))
+}
+
+// A scenario of 0% changes no figure of the whole night, however bad it is.
+pub proof fn a_what_if_changes_nothing(
+  scenarios: [Scenario],
+  at: Int,
+  score: Score,
+  amount: Compensation,
+) {
+  require 0 <= at < scenarios.size, scenarios[at].chance.yes == 0
+  claim overall(scenarios, score).equals(overall(scenarios.without(at), score))
+  claim overall_cost(scenarios, amount).equals(overall_cost(scenarios.without(at), amount))
+
+  prove score_shares(scenarios.without(at), score) == score_shares(scenarios, score).without(at)
+  prove cost_shares(scenarios.without(at), amount) == cost_shares(scenarios, amount).without(at)
+
+  zero_adds_nothing(score_shares(scenarios, score), at)
+  zero_adds_nothing(cost_shares(scenarios, amount), at)
+}
+
+pub proof fn a_plain_night_keeps_its_figures(
+  forecast: Forecast,
+  score: Score,
+  amount: Compensation,
+) {
+  require forecast.scenarios.size == 0
+  claim overall(possibilities_of(forecast), score)
+    == average(steps_of(forecast.night.grades), score)
+  claim overall_cost(possibilities_of(forecast), amount) == cost(forecast.night, amount)
 }
 
 // The same total for the steps that remain, from only the number of rooms that are waiting.

@@ -174,6 +174,17 @@ pub spec fn is_understood(line: [u8], above: [[u8]]) -> Bool {
   words.size == 0
 }
 
+// Every `if` on a line that's understood sets its parties' chance in a scenario that's listed.
+pub proof fn no_if_is_ignored(line: [u8], above: [[u8]]) {
+  require is_understood(line, above)
+  claim if parties_in(words_on(line)) is some(parties) {
+    every part in parties.ifs {
+      lists_scenario(above, part.scenario_key)
+        and booking_in(parties, part.scenario_key).chance == part.chance
+    }
+  }
+}
+
 pub spec fn are_understood(lines: [[u8]]) -> Bool {
   every at in 0..lines.size { is_understood(lines[at], lines[..at]) }
 }

@@ -84,3 +84,24 @@ pub proof fn larger_terms_make_a_larger_sum(smaller: [Ratio], larger: [Ratio]) {
     )
   }
 }
+
+pub proof fn zero_adds_nothing(ratios: [Ratio], at: Int) {
+  require 0 <= at < ratios.size, ratios[at].part == 0
+  decreases ratios.size
+  claim sum_of(ratios).equals(sum_of(ratios.without(at)))
+
+  last = ratios.size - 1
+  if at < last {
+    zero_adds_nothing(ratios[..last], at)
+    prove ratios.without(at) == ratios[..last].without(at) + [ratios[last]]
+    prove sum_of(ratios.without(at)) == sum_of(ratios[..last].without(at)).plus(ratios[last])
+    adding_to_equals(
+      sum_of(ratios[..last]),
+      sum_of(ratios[..last].without(at)),
+      ratios[last],
+      sum_of(ratios),
+    )
+  } else {
+    prove ratios.without(at) == ratios[..last]
+  }
+}
