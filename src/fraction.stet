@@ -48,14 +48,13 @@ pub fn sum(fractions: [Fraction]) -> Fraction {
 
   var total = Fraction { numerator: Integer.from_int(0), denominator: Integer.from_int(1) }
   for at, fraction in fractions {
+    // The total equals the sum so far, though it's usually in lower terms.
     invariant total.ratio().equals(sum_of(ratios(fractions[..at])))
 
     spec before = total.ratio()
     total = total.plus(fraction)
     proof adding_to_equals(before, sum_of(ratios(fractions[..at])), fraction.ratio(), total.ratio())
     prove ratios(fractions[..at + 1]) == ratios(fractions[..at]) + [fraction.ratio()]
-    prove sum_of(ratios(fractions[..at + 1]))
-      == sum_of(ratios(fractions[..at])).plus(fraction.ratio())
   }
 
   total

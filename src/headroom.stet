@@ -8,10 +8,8 @@ import ./cut { Cut, singles, ways_with_extras, with_extras }
 import ./forecast { Forecast, Scenario, possibilities_of }
 import ./fraction { Fraction, ratios }
 import ./meaning { average, only_waiting_matters, overall, score_shares, total_from }
-import ./night { Booking, Grade, Step, steps_of }
-import ./ratio {
-  Ratio, equals_compare_alike, larger_terms_make_a_larger_sum, order_carries_over, ratio_of, sum_of,
-}
+import ./night { Booking, Step, steps_of }
+import ./ratio { Ratio, equals_compare_alike, larger_terms_make_a_larger_sum, ratio_of, sum_of }
 
 // `new_chance` is for the scenarios that don't give their own.
 pub data Policy { limit: Limit, new_chance: NewChance }

@@ -40,12 +40,7 @@ fn ListedGrade.given(self, scenario_key: Text?) -> Grade {
   claim result.bookings == bookings_in(@parties(), scenario_key)
 
   var bookings = List<Booking>()
-  for at, listed in @bookings {
-    invariant bookings == bookings_in(@parties()[..at], scenario_key)
-
-    bookings.grow_by(listed.times, listed.given(scenario_key))
-    prove @parties()[..at + 1] == @parties()[..at] + [listed.parties()]
-  }
+  for listed in @bookings { bookings.grow_by(listed.times, listed.given(scenario_key)) }
 
   Grade { name: @name, rooms: @rooms, bookings }
 }

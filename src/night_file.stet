@@ -148,12 +148,6 @@ fn forecast_of(grades: Grades, scenarios: Scenarios, read: ProofOnly<List<[u8]>>
   prove are_read_from(night.grades, read, none)
   var filled = scenarios.values()
   for at, entry in scenarios.entry_list() {
-    invariant filled.size == scenarios.size
-    invariant every index, scenario in filled { outlook_of(scenario) == outlooks(read)[index] }
-    invariant every scenario in filled[..at] {
-      are_read_from(scenario.night.grades, read, key_of(scenario.name))
-    }
-
     filled[at].night = night_in(listed, entry.key)
     prove are_read_from(filled[at].night.grades, read, key_of(filled[at].name))
   }

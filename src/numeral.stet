@@ -38,11 +38,6 @@ pub spec fn is_rounded(text: [u8], part: Int, whole: Int, places: Int, rounding:
     and is_rounded_quotient(units_in(text, places), part * power(10, places), whole, rounding)
 }
 
-proof fn equal_errors(a: Ratio, b: Ratio, units: Int, scale: Int) {
-  require a.equals(b)
-  claim (units * a.whole - a.part * scale) * b.whole == (units * b.whole - b.part * scale) * a.whole
-}
-
 proof fn errors_compare_alike(a: Ratio, b: Ratio) {
   require a.equals(b)
   claim (a.part < 0) == (b.part < 0) and (a.part == 0) == (b.part == 0)
@@ -59,9 +54,6 @@ proof fn equals_round_alike(a: Ratio, b: Ratio, units: Int, scale: Int, rounding
     == is_rounded_quotient(units, b.part * scale, b.whole, rounding)
   claim (units * a.whole == a.part * scale) == (units * b.whole == b.part * scale)
 
-  equal_errors(a, b, units, scale)
-  errors_compare_alike(a, b)
-  prove (a.part * scale < 0) == (b.part * scale < 0)
   errors_compare_alike(
     Ratio { part: units * a.whole - a.part * scale, whole: a.whole },
     Ratio { part: units * b.whole - b.part * scale, whole: b.whole },

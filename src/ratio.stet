@@ -26,46 +26,20 @@ pub spec fn sum_of(ratios: [Ratio]) -> Ratio {
   sum_of(ratios[..ratios.size - 1]).plus(last)
 }
 
-pub proof fn order_carries_over(low: Ratio, middle: Ratio, high: Ratio) {
-  claim if low.is_at_most(middle) and middle.is_at_most(high) { low.is_at_most(high) }
-}
-
 // Equal ratios compare alike with any other.
 pub proof fn equals_compare_alike(a: Ratio, b: Ratio, other: Ratio) {
   require a.equals(b)
   claim a.is_at_most(other) == b.is_at_most(other) and other.is_at_most(a) == other.is_at_most(b)
-
-  order_carries_over(a, b, other)
-  order_carries_over(b, a, other)
-  order_carries_over(other, a, b)
-  order_carries_over(other, b, a)
-}
-
-proof fn adding_keeps_order(low: Ratio, high: Ratio, term: Ratio) {
-  require low.is_at_most(high)
-  claim low.plus(term).is_at_most(high.plus(term))
-
-  prove low.part * high.whole * (term.whole * term.whole)
-    <= high.part * low.whole * (term.whole * term.whole)
 }
 
 pub proof fn adding_to_equals(a: Ratio, b: Ratio, term: Ratio, sum: Ratio) {
   require a.equals(b), sum.equals(a.plus(term))
   claim sum.equals(b.plus(term))
-
-  adding_keeps_order(a, b, term)
-  adding_keeps_order(b, a, term)
-  equals_compare_alike(a.plus(term), b.plus(term), sum)
 }
 
 proof fn adding_larger_terms(a: Ratio, larger_a: Ratio, b: Ratio, larger_b: Ratio) {
   require a.is_at_most(larger_a), b.is_at_most(larger_b)
   claim a.plus(b).is_at_most(larger_a.plus(larger_b))
-
-  adding_keeps_order(a, larger_a, b)
-  adding_keeps_order(b, larger_b, larger_a)
-  prove larger_a.plus(b) == b.plus(larger_a) and larger_a.plus(larger_b) == larger_b.plus(larger_a)
-  order_carries_over(a.plus(b), larger_a.plus(b), larger_a.plus(larger_b))
 }
 
 pub proof fn larger_terms_make_a_larger_sum(smaller: [Ratio], larger: [Ratio]) {
@@ -93,15 +67,6 @@ pub proof fn zero_adds_nothing(ratios: [Ratio], at: Int) {
   last = ratios.size - 1
   if at < last {
     zero_adds_nothing(ratios[..last], at)
-    prove ratios.without(at) == ratios[..last].without(at) + [ratios[last]]
     prove sum_of(ratios.without(at)) == sum_of(ratios[..last].without(at)).plus(ratios[last])
-    adding_to_equals(
-      sum_of(ratios[..last]),
-      sum_of(ratios[..last].without(at)),
-      ratios[last],
-      sum_of(ratios),
-    )
-  } else {
-    prove ratios.without(at) == ratios[..last]
   }
 }

@@ -38,10 +38,6 @@ proof fn a_booking_adds_risk(waiting: Int, below: [Step], extra: Booking, above:
 proof fn cancel_factor(low: Ratio, high: Ratio, factor: Int, chance: Chance) {
   require high.whole == factor * low.whole, high.part >= factor * low.part
   claim low.weighted(chance).is_at_most(high.weighted(chance))
-
-  prove low.is_at_most(high)
-  prove low.part * high.whole * (chance.yes * chance.ways())
-    <= high.part * low.whole * (chance.yes * chance.ways())
 }
 
 proof fn one_fewer_is_safer(scenario: Scenario, at: Int, count: Int, policy: Policy) {
@@ -56,7 +52,6 @@ proof fn one_fewer_is_safer(scenario: Scenario, at: Int, count: Int, policy: Pol
     above = steps_of(grades[at..])
     a_booking_adds_risk(0, below, Booking { size: 1, chance }, singles(count - 1, chance) + above)
     only_waiting_matters([], with_extras(grades, at, count, chance), :anyone_refused)
-    only_waiting_matters([], with_extras(grades, at, count - 1, chance), :anyone_refused)
     fewer = average(with_extras(grades, at, count - 1, chance), :anyone_refused)
     more = average(with_extras(grades, at, count, chance), :anyone_refused)
     prove more.whole == (chance.yes + chance.no) * fewer.whole by {
@@ -79,7 +74,6 @@ proof fn one_fewer_is_within(scenarios: [Scenario], at: Int, count: Int, policy:
   }
 
   larger_terms_make_a_larger_sum(fewer, more)
-  order_carries_over(sum_of(fewer), sum_of(more), ratio_of(policy.limit))
 }
 
 proof fn fewer_are_within(scenarios: [Scenario], at: Int, fewer: Int, more: Int, policy: Policy) {
@@ -110,21 +104,11 @@ proof fn search_is_enough(most: Int, scenarios: [Scenario], at: Int, policy: Pol
   }
 }
 
-proof fn no_extras_change_nothing(grades: [Grade], at: Int, chance: Chance) {
-  claim with_extras(grades, at, 0, chance) == steps_of(grades)
-}
-
 proof fn no_room_when_over(most: Int, scenarios: [Scenario], at: Int, policy: Policy) {
   require is_most(most, scenarios, at, policy)
   claim most == 0 or is_within(overall(scenarios, :anyone_refused), policy.limit)
 
   if most > 0 { one_fewer_is_within(scenarios, at, 1, policy) }
-  prove every scenario in scenarios {
-    share_of_risk(scenario, at, 0, policy)
-      == average(steps_of(scenario.night.grades), :anyone_refused).weighted(scenario.chance)
-  } by {
-    no_extras_change_nothing(scenario.night.grades, at, scenario.new_chance else policy.new_chance)
-  }
 
   prove risk_shares(scenarios, at, 0, policy) == score_shares(scenarios, :anyone_refused)
 }

@@ -4,14 +4,6 @@ part of report
 proof fn shows_equal_risk(text: [u8], a: Ratio, b: Ratio, digits: Digits) {
   require a.equals(b), shows_risk(text, a, digits)
   claim shows_risk(text, b, digits)
-
-  equals_print_alike(
-    text.cut('%').0,
-    Ratio { ..a, part: 100 * a.part },
-    Ratio { ..b, part: 100 * b.part },
-    4,
-    :ceiling,
-  )
 }
 
 proof fn shows_equal_average(text: [u8], a: Ratio, b: Ratio, decimals: Int, digits: Digits) {
