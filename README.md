@@ -34,7 +34,8 @@ Then run:
 | Line | Meaning |
 |-|-|
 | `grade NAME ROOMS` | List the grades **from the lowest to the best**, each above its bookings. A name is one word, and its case doesn't matter. |
-| `booking SIZE GRADE CHANCE` | One party, which needs SIZE rooms if it shows up. End the line with `x12` for twelve separate parties like it. |
+| `booking SIZE GRADE CHANCE` | One party, which needs SIZE rooms if it shows up. Add `x12` for twelve separate parties like it. After any repeat, `if storm 60%` gives their chance in that scenario, with at most one `if` for each scenario. |
+| `scenario NAME CHANCE` | One way that the night may go, listed above the bookings that name it. Its name is like a grade's. Add `new-chance CHANCE`, `compensation AMOUNT` or both to replace those options in it. |
 
 `#` begins a comment. A chance needs its % sign, and has up to 4 decimal places. Rooms, sizes and
 repeats go up to 100,000. With no file, or with `-`, the night is read from standard input.
@@ -50,13 +51,47 @@ The exit code is 0 with a report, even one that's over the limit. It's 1 for a m
 2 for a wrong option or a file that can't be read, and 3 if the report couldn't be written. A closed
 pipe ends the run quietly, by SIGPIPE.
 
-Parties are taken to be independent, and one that arrives may be split between grades or hotels.
-NOTES.md has these choices and the others.
+Within a scenario, parties are taken to be independent, and one that arrives may be split between
+grades or hotels. NOTES.md has these choices and the others.
 
 Exact numbers get long, so the time grows steeply with the bookings, entered or suggested. A full
 hotel of 1,000 rooms takes about a second, 2,000 a few seconds, and 7,000 one to three minutes, or
 more if its chances have many decimal places. A slip such as `x40000` for `x40` can take far longer,
-and so can a `--new-chance` of 0.01% or less, which may suggest millions of bookings.
+and so can a `--new-chance` of 0.01% or less, which may suggest millions of bookings. Each
+scenario takes about as long as a night of its own, or up to three times that if their new chances
+differ and are that low.
+
+## Scenarios
+A storm keeps many parties away at once, and an average chance hides that. So list the ways that the
+night may go. Exactly one happens, and their chances must add up to 100%. With this as storm.txt:
+
+    scenario calm 90%
+    scenario storm 10% new-chance 60%
+    grade standard 100
+    booking 1 standard 91% x104 if storm 61%
+
+the report is:
+
+    $ tmp/main storm.txt --limit 5% --compensation 180 --new-chance 91%
+    Chance of turning anyone away: 1.1871% (rounded up), within the limit of 5%
+    Expected rooms refused: 0.0156
+    Expected compensation: 2.81
+    If everyone arrives: 104 rooms demanded, 100 filled, 4 refused
+
+    If calm (90%): risk 1.319% (rounded up), rooms refused 0.0174, compensation 3.13
+    If storm (10%): risk 0.0001% (rounded up), rooms refused 0.0000, compensation 0.00
+
+    Grade     Rooms  Rooms booked  Extra bookings
+    standard    100           104               1
+
+    Each extra booking is for one room, and shows up with a chance of 91%.
+    If storm, that chance is 60%.
+    A grade's number holds only if no other grade takes any.
+
+The first three lines are for the whole night: each scenario's exact figure, weighted by its chance.
+Only that risk decides "within" or "OVER" and the extra bookings, so one scenario's may be over the
+limit. A scenario of 0% is a what-if, which gets its line and changes no other figure. "If everyone
+arrives" and "Rooms booked" count every booking, whatever its chances.
 
 ## What's proved
 These hold for any input, whenever the run finishes.
@@ -64,28 +99,35 @@ These hold for any input, whenever the run finishes.
 **Reading the night**
 - Splitting the input into lines drops nothing but line ends, and leaves none inside a line, so a
   comment can't hide the next line (`lines.split`). NOTES.md lists the line ends.
-- A night is accepted exactly when it has a grade and every line is understood. It then has just the
-  grades that are listed, in order, each with all the bookings that name it. A message about a line
-  gives the number of the first wrong one (`parse`).
+- A night is accepted exactly when it has a grade, every line is understood, and any scenarios'
+  chances add up to exactly 100%. It then has just the grades and scenarios that are listed, in
+  order, and each grade has all the bookings that name it. A wrong line is reported first, by the
+  number of the first one, and otherwise a wrong sum is refused with its exact value (`parse`).
+- In each scenario a booking has its `if` chance, or else its first chance, and no `if` is ignored
+  (`parse`, `no_if_is_ignored`).
 - A chance is exactly the percentage that was written, and the compensation is exactly the amount
   (`Chance.read`, `Compensation.read`).
 
 **The odds**
-- The risk and the expected rooms refused are exactly the averages over every outcome, in which each
-  party arrives or cancels as a whole (`odds_of`).
+- In each scenario, or a night without any, the risk and the expected rooms refused are exactly the
+  averages over every outcome, in which each party arrives or cancels as a whole. The compensation
+  is those rooms times the scenario's amount, or else the option's (`odds_of`, `odds_across`).
+- The whole night's three figures are exactly the scenarios' own, weighted by their chances
+  (`odds_across`), and a scenario of 0% changes none of them (`a_what_if_changes_nothing`).
 - In every outcome, rooms demanded equal rooms filled plus rooms refused (`place`).
 - A spare room never makes up for a shortfall in a better grade, and the rooms refused are no more
   than a real shortfall (`nobody_moves_down`, `nobody_is_refused_needlessly`).
-- A grade's suggested extra bookings, or any smaller number from 1 up, keep the exact risk within
-  the limit. Any larger number puts it over. If it's over already, every suggestion is 0
-  (`extra_bookings`).
+- A grade's suggested extra bookings, or any smaller number from 1 up, keep the whole night's exact
+  risk within the limit, with each scenario using its own new chance. Any larger number puts it
+  over. If it's over already, every suggestion is 0 (`extra_bookings`).
 
 **The report,** down to its printed digits (`report`)
-- The printed risk is never below the true one. It's either exact, or the next 0.0001% above and
+- The first three lines have the whole night's figures, and each scenario has a line with its own.
+- A printed risk is never below the true one. It's either exact, or the next 0.0001% above and
   marked "(rounded up)" (`percent`).
-- It says "within" if the exact risk is at most the limit, and otherwise "OVER".
-- The expected compensation is the exact expected rooms refused times the amount. Each of the two is
-  rounded once, to the nearest, and a half goes up. With `--exact`, nothing is rounded.
+- It says "within" if the whole night's exact risk is at most the limit, and otherwise "OVER".
+- Rooms refused and compensation are each rounded once, to the nearest, and a half goes up. With
+  `--exact`, nothing is rounded.
 - "If everyone arrives" has the true rooms demanded, filled and refused.
 - The table has a row for each grade, with its own numbers and suggestion.
 - Once the command has read its options and its input, it prints this report for them, unless the
@@ -94,16 +136,18 @@ These hold for any input, whenever the run finishes.
 ## What's only tested
 - That the proofs' account of a night matches SPEC.md. The whole printed report is compared with a
   slow model's, which visits each outcome and hands out the rooms one at a time. Its hotels have up
-  to 6 grades of 12 rooms and 7 parties at any chances, and its new chance is 20% or more. Larger
-  hotels and lower new chances have only fixed examples.
-- Which spellings are the same grade's name. The proof and the code ask the same library function.
-- Reading the options (such as which amounts are refused) and the file or standard input, the
-  wording of messages, and exit codes 2 and 3.
-- The rest of the report: the limit and the new chance as they're printed back, the table's
-  headings and layout, the fixed wording after the third line, and that an exact number has no
-  needless zeros.
+  to 6 grades of 12 rooms, 7 parties and 4 scenarios at any chances, and its new chances are 20% or
+  more. Larger hotels, five scenarios and lower new chances have only fixed examples.
+- Which spellings are the same grade's or scenario's name. The proof and the code ask the same
+  library function.
+- Reading the options (such as which amounts are refused, there or in a scenario) and the file or
+  standard input, the wording of messages, and exit codes 2 and 3.
+- The rest of the report: the limit, the new chances and each scenario's name and chance as they're
+  printed back, the table's headings and layout, the fixed wording after the third line, and that an
+  exact number has no needless zeros.
 - That a run finishes.
 
 ## What's checked as it runs
 - That a number which is printed in full has a last digit. If it didn't, the run would stop.
+- That the factor which two denominators share divides both. If it didn't, the run would stop.
 - Overflow and indexes, where they aren't proved safe.
