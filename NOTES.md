@@ -3,6 +3,14 @@
 ## Open questions
 SPEC.md is silent on these. Each has the answer that the program follows for now.
 
+- **What are the Total row's extra bookings?** The most that the hotel can take in all and stay
+  within the limit, and not the column's sum, which the desk has been writing down by hand. The
+  grades share their spare rooms, so the sum can break rule 5. On README.md's friday.txt, each
+  grade can take 2, and all 6 would make the risk 30.2%, against a limit of 5%. The Total is 2.
+- **In which grades may the Total's extra bookings be taken?** They're sure to fit in the lowest,
+  whose guests can use any room. In better grades fewer may fit, and the report doesn't say which
+  mixes do. The alternative is a smaller number that's safe in any grade, but the ticket's example
+  has a Total of 5 where deluxe can take 0.
 - **May a party that arrives be split up?** Yes. It arrives or cancels as a whole, but its rooms are
   then placed one by one, so some may be upgraded or refused and others not. A hotel that keeps
   parties together would refuse more rooms than the program says, and could do so more often.
@@ -29,13 +37,16 @@ SPEC.md is silent on these. Each has the answer that the program follows for now
 3. Nobody is moved to a lower grade, and nobody is sent away who could have had a room.
 4. In every outcome, rooms demanded equal rooms filled plus rooms refused.
 5. If I take the extra bookings suggested for a grade, the whole night's exact risk stays within my
-   limit. One more would put it over.
+   limit. One more would put it over. The same goes for the Total row's, taken in the lowest grade,
+   and one more would put it over however I spread them among the grades.
 6. A line that can't be understood stops the run. No booking, scenario or `if` is silently left out.
 7. The report never shows me less risk than I have, and says "within" only if the whole night's
    exact risk is.
 8. The whole night's risk, rooms refused and compensation are exactly the scenarios' own, weighted
    by chances that add up to 100%. A scenario's own are those of a plain night with its chances and
    amount.
+9. The Total row's rooms and rooms booked count each grade exactly once, and `--total` changes no
+   other figure.
 
 ## Other rules
 - A risk that exactly equals the limit is within it.
