@@ -6,7 +6,7 @@ import ./chance { Limit, NewChance }
 import ./compensation { Compensation }
 import ./headroom { Policy }
 import ./night_file
-import ./report { report }
+import ./report { Digits, report }
 
 // Works out the chance that a hotel has to turn guests away on one night.
 //
@@ -23,6 +23,7 @@ data Options {
   limit: Limit,  // the highest chance of turning anyone away that the desk accepts, such as 5%
   new_chance: NewChance = chance.certain,  // the chance that an extra booking shows up
   exact: Bool,  // print every digit, and round nothing
+  total: Bool,  // add a Total row, with the most extra bookings that the whole hotel can take
 }
 
 Options is cli.Cli {
@@ -52,6 +53,7 @@ fn main() -> u8 {
         options.compensation,
         Policy { limit: options.limit, new_chance: options.new_chance },
         if options.exact { :exact } else { :rounded },
+        options.total,
       )
     }
   }
@@ -60,8 +62,8 @@ fn main() -> u8 {
   input = io.reader_or_stdin(options.file?.path()).read_all() catch e { return stop(2, "{e}") }
   forecast = night_file.parse(input) catch invalid { return stop(1, invalid.message()) }
   policy = Policy { limit: options.limit, new_chance: options.new_chance }
-  text =
-    report(forecast, options.compensation, policy, if options.exact { :exact } else { :rounded })
+  digits: Digits = if options.exact { :exact } else { :rounded }
+  text = report(forecast, options.compensation, policy, digits, options.total)
   io.with_stdout(print => print(text)) catch e { return stop(3, "the output is incomplete: {e}") }
 
   0

@@ -1,5 +1,5 @@
 // These tests run the real main on a simulated machine.
-import server/scenarios { CommandResult, run_command }
+import server/scenarios { CommandResult, run_command, write_file }
 import ./slow_model { AnyChance, AnyHotel, AnyWeathers, Hotel, SmallHotel, million }
 import ./slow_report { Terms, expected_report }
 
@@ -207,7 +207,7 @@ test "any hotel's report is the slow model's" (hotel: AnyHotel, drawn: AnyTerms)
   check_report(hotel.model(), drawn)
 }
 
-// The rest is about nights that list scenarios.
+// These are about nights that list scenarios.
 
 fn expect_report(options: Str, night: Str, stdout: Str) {
   with_tool(() => {
@@ -415,4 +415,183 @@ test "any hotel's report with scenarios is the slow model's" (
 ) with scenarios {
   set_time_limit(300s)
   check_report(hotel.model().with_scenarios(listed), drawn)
+}
+
+// The rest is about --total.
+
+test "--total adds the whole hotel's row under the best grade's" with scenarios {
+  night = """
+    grade standard 40
+    grade deluxe 12
+    grade suite 4
+    booking 1 standard 85% x38
+    booking 1 deluxe 100% x12
+    booking 2 suite 100% x2
+    """
+  stdout = """
+    Chance of turning anyone away: 0%, within the limit of 5%
+    Expected rooms refused: 0.0000
+    Expected compensation: 0.00
+    If everyone arrives: 54 rooms demanded, 54 filled, 0 refused
+
+    Grade     Rooms  Rooms booked  Extra bookings
+    standard     40            38               5
+    deluxe       12            12               0
+    suite         4             4               0
+    Total        56            54               5
+
+    Each extra booking is for one room, and shows up with a chance of 90%.
+    A grade's number holds only if no other grade takes any.
+
+    """
+  with_tool(() => {
+    write_file("friday.txt", night)
+    expect run_command("friday.txt --limit 5% --compensation 180 --new-chance 90% --total")
+      == CommandResult { stdout }
+  })
+}
+
+test "a night that's over the limit has its Total, with no extra bookings" with scenarios {
+  night = """
+    grade standard 40
+    grade deluxe 12
+    grade suite 4
+    booking 1 standard 90% x44
+    booking 6 standard 70%
+    booking 1 deluxe 91% x11
+    booking 1 suite 97% x3
+    """
+  stdout = """
+    Chance of turning anyone away: 58.1894% (rounded up), OVER the limit of 5%
+    Expected rooms refused: 1.8879
+    Expected compensation: 339.83
+    If everyone arrives: 64 rooms demanded, 56 filled, 8 refused
+
+    Grade     Rooms  Rooms booked  Extra bookings
+    standard     40            50               0
+    deluxe       12            11               0
+    suite         4             3               0
+    Total        56            64               0
+
+    Each extra booking is for one room, and shows up with a chance of 90%.
+    A grade's number holds only if no other grade takes any.
+
+    """
+  expect_report("--total --limit 5% --compensation 180 --new-chance 90%", night, stdout)
+}
+
+test "a hotel of one grade has its Total, with scenarios too" with scenarios {
+  night = """
+    scenario calm 90%
+    scenario storm 10% new-chance 60%
+    grade standard 100
+    booking 1 standard 91% x104 if storm 61%
+    """
+  stdout = """
+    Chance of turning anyone away: 1.1871% (rounded up), within the limit of 5%
+    Expected rooms refused: 0.0156
+    Expected compensation: 2.81
+    If everyone arrives: 104 rooms demanded, 100 filled, 4 refused
+
+    If calm (90%): risk 1.319% (rounded up), rooms refused 0.0174, compensation 3.13
+    If storm (10%): risk 0.0001% (rounded up), rooms refused 0.0000, compensation 0.00
+
+    Grade     Rooms  Rooms booked  Extra bookings
+    standard    100           104               1
+    Total       100           104               1
+
+    Each extra booking is for one room, and shows up with a chance of 91%.
+    If storm, that chance is 60%.
+    A grade's number holds only if no other grade takes any.
+
+    """
+  expect_report("--limit 5% --compensation 180 --new-chance 91% --total", night, stdout)
+}
+
+test "a grade named Total keeps its own row, and the hotel's is last" with scenarios {
+  night = """
+    grade Total 3
+    grade penthouse 0
+    booking 1 Total 50% x2
+    booking 2 Total 0%
+    """
+  stdout = """
+    Chance of turning anyone away: 0%, within the limit of 25%
+    Expected rooms refused: 0
+    Expected compensation: 0
+    If everyone arrives: 4 rooms demanded, 3 filled, 1 refused
+
+    Grade      Rooms  Rooms booked  Extra bookings
+    Total          3             4               2
+    penthouse      0             0               0
+    Total          3             4               2
+
+    Each extra booking is for one room, and shows up with a chance of 100%.
+    A grade's number holds only if no other grade takes any.
+
+    """
+  expect_report("--limit 25% --compensation 100 --exact --total", night, stdout)
+}
+
+test "a total may pass 100,000, and widens its column" with scenarios {
+  night = """
+    grade a 60000
+    grade b 50000
+    grade c 0
+    booking 2 c 50%
+    """
+  stdout = """
+    Chance of turning anyone away: 50%, OVER the limit of 5%
+    Expected rooms refused: 1.0000
+    Expected compensation: 100.00
+    If everyone arrives: 2 rooms demanded, 0 filled, 2 refused
+
+    Grade   Rooms  Rooms booked  Extra bookings
+    a       60000             0               0
+    b       50000             0               0
+    c           0             2               0
+    Total  110000             2               0
+
+    Each extra booking is for one room, and shows up with a chance of 100%.
+    A grade's number holds only if no other grade takes any.
+
+    """
+  expect_report("--limit 5% --compensation 100 --total", night, stdout)
+}
+
+test "a spare suite that every grade could sell counts once in the Total" with scenarios {
+  with_tool(() => {
+    night = "grade a 0\ngrade b 0\ngrade suite 1"
+    expect run_command("--limit 5% --compensation 1 --total", input: night).stdout.lines()[5..10]
+      == [
+        "Grade  Rooms  Rooms booked  Extra bookings",
+        "a          0             0               1",
+        "b          0             0               1",
+        "suite      1             0               1",
+        "Total      1             0               1",
+      ]
+  })
+}
+
+test "a mistake gets no report with --total either" with scenarios {
+  (night, message) = each(
+    (
+      "grade standard 10\nbooking 1 suite 90%\n",
+      "line 2: no grade named suite is listed above this line",
+    ),
+    ("", "there are no rooms: begin with a line such as `grade standard 40`"),
+  )
+  with_tool(() => {
+    expect run_command("--limit 5% --compensation 180 --total", input: night)
+      == CommandResult { exit_code: 1, stderr: "overbook: {message}\n" }
+  })
+}
+
+test "--total is in the help, and takes no value" with scenarios {
+  with_tool(() => {
+    expect run_command("--help").stdout.contains("\n  --total  ")
+    expect run_command("--total inn {terms}").stdout.contains("\nTotal  ")
+    refused = run_command("inn {terms} --total=5")
+    expect refused.exit_code == 2 and refused.stdout == ""
+  })
 }

@@ -96,13 +96,14 @@ pub fn report(
   compensation: Compensation,
   policy: Policy,
   digits: Digits,
+  has_total: Bool,
 ) -> Text {
   claim any odds: Text, full_house: Text, scenarios: List<Text>, rows: List<List<Text>> {
     result == laid_out(odds, full_house, scenarios, rows, new_chances(forecast, policy))
       and tells_odds(odds, possibilities_of(forecast), compensation, policy.limit, digits)
       and tells_worst_case(full_house, forecast.night)
       and tells_scenarios(scenarios, forecast.scenarios, compensation, digits)
-      and are_rows_for(rows, forecast, policy)
+      and are_rows_for(rows, forecast, policy, has_total)
   }
 
   possibilities = forecast.possibilities()
@@ -117,7 +118,7 @@ pub fn report(
     ),
     worst_case(forecast.night),
     scenario_lines(forecast.scenarios, odds.by_scenario, digits, proof_only(compensation)),
-    grade_rows(forecast, policy),
+    grade_rows(forecast, policy, has_total),
     new_chances(forecast, policy),
   )
 }
@@ -287,15 +288,20 @@ spec fn is_row_for(row: [Text], forecast: Forecast, at: Int, policy: Policy) -> 
     and is_most(most, possibilities_of(forecast), at, policy)
 }
 
-// Whether `rows` is a heading, and then each grade's row.
-spec fn are_rows_for(rows: [List<Text>], forecast: Forecast, policy: Policy) -> Bool {
+// Whether `rows` is a heading, each grade's row, and then one more if a total was asked for.
+spec fn are_rows_for(
+  rows: [List<Text>],
+  forecast: Forecast,
+  policy: Policy,
+  has_total: Bool,
+) -> Bool {
   grades = forecast.night.grades
-  rows.size == grades.size + 1
+  rows.size == grades.size + (if has_total { 2 } else { 1 })
     and every at in 0..grades.size { is_row_for(rows[at + 1], forecast, at, policy) }
 }
 
-fn grade_rows(forecast: Forecast, policy: Policy) -> List<List<Text>> {
-  claim are_rows_for(result, forecast, policy)
+fn grade_rows(forecast: Forecast, policy: Policy, has_total: Bool) -> List<List<Text>> {
+  claim are_rows_for(result, forecast, policy, has_total)
 
   extras = extra_bookings(forecast, policy)
   var rows: List<List<Text>> = [["Grade", "Rooms", "Rooms booked", "Extra bookings"]]
@@ -303,5 +309,14 @@ fn grade_rows(forecast: Forecast, policy: Policy) -> List<List<Text>> {
     rows.push([grade.name, "{grade.rooms}", "{grade.rooms_booked()}", "{extras[at]}"])
   }
 
+  if has_total { rows.push(total_row(forecast, extras)) }
   rows
+}
+
+// The grades share their spare rooms, so their extra bookings can't be added up. A guest in the
+// lowest grade can use any room, which makes its number the most that the hotel can take.
+fn total_row(forecast: Forecast, extras: [Int]) -> List<Text> {
+  rooms = forecast.night.grades.sum(grade => Int(grade.rooms))
+  booked = forecast.night.grades.sum(grade => grade.rooms_booked())
+  ["Total", "{rooms}", "{booked}", "{extras[0]}"]
 }

@@ -9,7 +9,7 @@ fn two_parties(chance: Str) -> Night {
 fn report_on(scenarios: List<Scenario>) -> Text {
   policy = Policy { limit: chance_of("50%"), new_chance: chance_of("100%") }
   forecast = Forecast { night: two_parties("50%"), scenarios }
-  report(forecast, Compensation { cents: 10_000 }, policy, :rounded)
+  report(forecast, Compensation { cents: 10_000 }, policy, :rounded, has_total: false)
 }
 
 test "each scenario has its line, and the first three lines weigh them by their chances" {
