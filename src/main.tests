@@ -172,7 +172,14 @@ test "an average that falls on a half goes up, and one that's just below goes do
 
 // A limit that's drawn freely would hardly ever meet the risk.
 type AnyLimit = anywhere(AnyChance) | just_below_risk | at_risk | just_above_risk
-data AnyTerms { limit: AnyLimit, new_chance: AnyChance, cents: u32, is_exact: Bool }
+
+data AnyTerms {
+  limit: AnyLimit,
+  new_chance: AnyChance,
+  cents: u32,
+  is_exact: Bool,
+  has_total: Bool,
+}
 
 fn check_report(hotel: Hotel, drawn: AnyTerms) {
   (risk, _) = hotel.risk()
@@ -188,6 +195,7 @@ fn check_report(hotel: Hotel, drawn: AnyTerms) {
     new_chance: drawn.new_chance.as_new_chance(),
     cents: drawn.cents,
     is_exact: drawn.is_exact,
+    has_total: drawn.has_total,
   }
 
   stdout = expected_report(hotel, chosen)
@@ -593,5 +601,41 @@ test "--total is in the help, and takes no value" with scenarios {
     expect run_command("--total inn {terms}").stdout.contains("\nTotal  ")
     refused = run_command("inn {terms} --total=5")
     expect refused.exit_code == 2 and refused.stdout == ""
+  })
+}
+
+// The grades that take extra bookings, in turn.
+type Turns = List<u8> where it.size > 0
+
+test "the hotel can take the Total's extra bookings, and one more is too many in any grades" (
+  small: SmallHotel,
+  listed: AnyWeathers?,
+  limit: AnyChance,
+  new_chance: AnyChance,
+  turns: Turns,
+) with scenarios {
+  set_time_limit(120s)
+  hotel = if listed is some(drawn) { small.model().with_scenarios(drawn) } else { small.model() }
+  chosen = Terms {
+    limit: limit.as_limit(),
+    new_chance: new_chance.as_new_chance(),
+    cents: 0,
+    is_exact: false,
+    has_total: true,
+  }
+
+  with_tool(() => {
+    stdout = run_command(chosen.options(), input: hotel.file()).stdout
+    row = stdout.lines().first_where(line => line.starts_with("Total")) else panic("it has a Total")
+    total = row.words().last()?.to_int() else panic("the row ends with a number")
+
+    var lowest = copy hotel, spread = copy hotel
+    for _ in 0..total { lowest.take_extra(0, chosen.new_chance) }
+    for turn in 0..=total {
+      spread.take_extra(Int(turns[turn % turns.size]) % hotel.rooms.size, chosen.new_chance)
+    }
+
+    expect total == 0 or first_lines(chosen.options(), lowest.file())[0].contains(", within ")
+    expect first_lines(chosen.options(), spread.file())[0].contains(", OVER ")
   })
 }

@@ -18,6 +18,12 @@ pub fn Hotel.given(self, scenario: Weather) -> Hotel {
   Hotel { rooms: @rooms, parties }
 }
 
+// Takes one more booking. A scenario's own new chance replaces `chance`.
+pub fn Hotel.take_extra(edit self, grade: Int, chance: Int) {
+  @parties.push(Party { size: 1, grade, chance })
+  for edit scenario in @scenarios { scenario.ifs.push(scenario.new_chance) }
+}
+
 fn Hotel.weathers(self) -> List<Weather> {
   if not @scenarios.is_empty() { return @scenarios }
   [Weather { chance: million, new_chance: none, cents: none, ifs: [] }]

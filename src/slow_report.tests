@@ -3,12 +3,13 @@ import big { Integer }
 import ./slow_model { Hotel, rooms_refused }
 
 // The chances are in millionths.
-pub data Terms { limit: Int, new_chance: Int, cents: Int, is_exact: Bool }
+pub data Terms { limit: Int, new_chance: Int, cents: Int, is_exact: Bool, has_total: Bool }
 
 pub fn Terms.options(self) -> Text {
   amount = slow_model.amount(@cents)
   chances = "--limit {slow_model.percent(@limit)} --new-chance {slow_model.percent(@new_chance)}"
-  "{chances} --compensation {amount}{if @is_exact { " --exact" } else { "" }}"
+  exact = if @is_exact { " --exact" } else { "" }
+  "{chances} --compensation {amount}{exact}{if @has_total { " --total" } else { "" }}"
 }
 
 data Ratio { part: Integer, whole: Integer }
@@ -97,9 +98,16 @@ pub fn expected_report(hotel: Hotel, terms: Terms) -> Text {
   for index in 0..hotel.scenarios.size { lines.push(scenario_line(hotel, index, terms)) }
   if not hotel.scenarios.is_empty() { lines.push("") }
   lines.push("Grade  Rooms  Rooms booked  Extra bookings")
+  var most = 0
   for grade, rooms in hotel.rooms {
     extra = hotel.most_extra(grade, terms.new_chance, terms.limit)
     lines.push("g{grade}{cell(rooms, 10)}{cell(booked(hotel, grade), 14)}{cell(extra, 16)}")
+    most = max(most, extra)
+  }
+
+  if terms.has_total {
+    all_booked = hotel.parties.sum(party => party.size)
+    lines.push("Total{cell(hotel.rooms.sum(), 7)}{cell(all_booked, 14)}{cell(most, 16)}")
   }
 
   chance = short_percent(terms.new_chance)
