@@ -9,7 +9,7 @@ import ./forecast { Forecast, Scenario, possibilities_of }
 import ./fraction { Fraction, rounding_up }
 import ./headroom { Policy, extra_bookings, is_most, is_within }
 import ./meaning { cost, overall, overall_cost }
-import ./night { Night, steps_of }
+import ./night { Booking, Grade, Night, Step, grade_steps, steps_of }
 import ./numeral { equals_print_alike, is_at_least, is_exactly, is_rounded, places_in }
 import ./odds { Odds, odds_across }
 import ./outcome
@@ -288,7 +288,19 @@ spec fn is_row_for(row: [Text], forecast: Forecast, at: Int, policy: Policy) -> 
     and is_most(most, possibilities_of(forecast), at, policy)
 }
 
-// Whether `rows` is a heading, each grade's row, and then one more if a total was asked for.
+// Whether `row` counts all the night's rooms and bookings, and has the lowest grade's extra
+// bookings.
+spec fn is_total_row(row: [Text], forecast: Forecast, policy: Policy) -> Bool {
+  steps = steps_of(forecast.night.grades)
+  row.size == 4
+    and row[0] == "Total"
+    and parsed_int(row[1]) == outcome.supply(steps)
+    and parsed_int(row[2]) == outcome.demand(steps)
+    and parsed_int(row[3]) is some(most)
+    and is_most(most, possibilities_of(forecast), 0, policy)
+}
+
+// Whether `rows` is a heading, each grade's row, and then the hotel's if it was asked for.
 spec fn are_rows_for(
   rows: [List<Text>],
   forecast: Forecast,
@@ -298,6 +310,7 @@ spec fn are_rows_for(
   grades = forecast.night.grades
   rows.size == grades.size + (if has_total { 2 } else { 1 })
     and every at in 0..grades.size { is_row_for(rows[at + 1], forecast, at, policy) }
+    and (not has_total or is_total_row(rows[grades.size + 1], forecast, policy))
 }
 
 fn grade_rows(forecast: Forecast, policy: Policy, has_total: Bool) -> List<List<Text>> {
@@ -309,14 +322,21 @@ fn grade_rows(forecast: Forecast, policy: Policy, has_total: Bool) -> List<List<
     rows.push([grade.name, "{grade.rooms}", "{grade.rooms_booked()}", "{extras[at]}"])
   }
 
-  if has_total { rows.push(total_row(forecast, extras)) }
+  if has_total {
+    rows.push(total_row(forecast, extras[0], proof_only(policy)))
+  }
+
   rows
 }
 
 // The grades share their spare rooms, so their extra bookings can't be added up. A guest in the
 // lowest grade can use any room, which makes its number the most that the hotel can take.
-fn total_row(forecast: Forecast, extras: [Int]) -> List<Text> {
+fn total_row(forecast: Forecast, lowest_extras: Int, policy: ProofOnly<Policy>) -> List<Text> {
+  proved require is_most(lowest_extras, possibilities_of(forecast), 0, policy)
+  claim is_total_row(result, forecast, policy)
+
   rooms = forecast.night.grades.sum(grade => Int(grade.rooms))
   booked = forecast.night.grades.sum(grade => grade.rooms_booked())
-  ["Total", "{rooms}", "{booked}", "{extras[0]}"]
+  proof each_grade_counts_once(forecast.night.grades)
+  ["Total", "{rooms}", "{booked}", "{lowest_extras}"]
 }

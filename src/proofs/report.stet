@@ -1,4 +1,5 @@
-// Why a figure that's printed from one fraction is right for any equal ratio.
+// Why a figure that's printed from one fraction is right for any equal ratio, and why the
+// grades' numbers add up to the night's.
 part of report
 
 proof fn shows_equal_risk(text: [u8], a: Ratio, b: Ratio, digits: Digits) {
@@ -11,4 +12,26 @@ proof fn shows_equal_average(text: [u8], a: Ratio, b: Ratio, decimals: Int, digi
   claim shows_average(text, b, decimals, digits)
 
   equals_print_alike(text, a, b, decimals, :half_up)
+}
+
+proof fn each_booking_counts_once(bookings: [Booking]) {
+  decreases bookings.size
+  claim outcome.demand(bookings.map(booking => Step.party(booking)))
+    == bookings.sum(booking => booking.size)
+
+  if bookings.size > 0 { each_booking_counts_once(bookings[1..]) }
+}
+
+proof fn each_grade_counts_once(grades: [Grade]) {
+  decreases grades.size
+  claim outcome.supply(steps_of(grades)) == grades.sum(grade => Int(grade.rooms))
+  claim outcome.demand(steps_of(grades))
+    == grades.sum(grade => grade.bookings.sum(booking => booking.size))
+
+  if grades.first() is some(grade) {
+    each_grade_counts_once(grades[1..])
+    each_booking_counts_once(grade.bookings)
+    prove steps_of(grades) == grade_steps(grade) + steps_of(grades[1..])
+    prove outcome.demand(grade_steps(grade)) == grade.bookings.sum(booking => booking.size)
+  }
 }
