@@ -289,7 +289,7 @@ spec fn is_row_for(row: [Text], forecast: Forecast, at: Int, policy: Policy) -> 
 }
 
 // Whether `row` counts all the night's rooms and bookings, and has the lowest grade's extra
-// bookings.
+// bookings. `no_spread_takes_more` shows that those are the most for the whole hotel.
 spec fn is_total_row(row: [Text], forecast: Forecast, policy: Policy) -> Bool {
   steps = steps_of(forecast.night.grades)
   row.size == 4
