@@ -7,9 +7,7 @@ import ./chance { Chance, Limit, NewChance }
 import ./cut { Cut, singles, ways_with_extras, with_extras }
 import ./forecast { Forecast, Scenario, possibilities_of }
 import ./fraction { Fraction, ratios }
-import ./meaning {
-  all_ways, all_ways_multiply, average, only_waiting_matters, overall, score_shares, total_from,
-}
+import ./meaning { all_ways, average, only_waiting_matters, overall, score_shares, total_from }
 import ./night { Booking, Grade, Step, grade_steps, steps_of }
 import ./ratio { Ratio, equals_compare_alike, larger_terms_make_a_larger_sum, ratio_of, sum_of }
 
@@ -80,7 +78,6 @@ pub proof fn no_spread_takes_more(
   }
 
   larger_terms_make_a_larger_sum(lowest, spread)
-  prove not can_take(scenarios, 0, more, policy)
 }
 
 // Returns a number for each grade. They're all 0 if the risk is already over the limit.

@@ -9,7 +9,7 @@ import ./forecast { Forecast, Scenario, possibilities_of }
 import ./fraction { Fraction, rounding_up }
 import ./headroom { Policy, extra_bookings, is_most, is_within }
 import ./meaning { cost, overall, overall_cost }
-import ./night { Booking, Grade, Night, Step, grade_steps, steps_of }
+import ./night { Grade, Night, grade_steps, steps_of }
 import ./numeral { equals_print_alike, is_at_least, is_exactly, is_rounded, places_in }
 import ./odds { Odds, odds_across }
 import ./outcome

@@ -14,14 +14,6 @@ proof fn shows_equal_average(text: [u8], a: Ratio, b: Ratio, decimals: Int, digi
   equals_print_alike(text, a, b, decimals, :half_up)
 }
 
-proof fn each_booking_counts_once(bookings: [Booking]) {
-  decreases bookings.size
-  claim outcome.demand(bookings.map(booking => Step.party(booking)))
-    == bookings.sum(booking => booking.size)
-
-  if bookings.size > 0 { each_booking_counts_once(bookings[1..]) }
-}
-
 proof fn each_grade_counts_once(grades: [Grade]) {
   decreases grades.size
   claim outcome.supply(steps_of(grades)) == grades.sum(grade => Int(grade.rooms))
@@ -30,8 +22,6 @@ proof fn each_grade_counts_once(grades: [Grade]) {
 
   if grades.first() is some(grade) {
     each_grade_counts_once(grades[1..])
-    each_booking_counts_once(grade.bookings)
     prove steps_of(grades) == grade_steps(grade) + steps_of(grades[1..])
-    prove outcome.demand(grade_steps(grade)) == grade.bookings.sum(booking => booking.size)
   }
 }

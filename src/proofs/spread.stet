@@ -85,10 +85,10 @@ proof fn all_move_down(below: [Step], grades: [Grade], counts: [Size], chance: C
     all_move_down(own + passed, grades[1..], counts[1..], chance)
     many_move_down(own, others, chance, passed, above)
     singles_join(counts[0], others, chance)
+
+    // With the other grades' extra bookings moved down past this one, they're all in the lowest.
     prove lowest == own + singles(others, chance) + passed + above
-    prove spread == own + passed + with_spread(grades[1..], counts[1..], chance)
     ways_with_extras(own, passed + above, others, chance)
-    ways_with_extras(own + passed, above, others, chance)
   }
 }
 
@@ -102,7 +102,6 @@ proof fn the_lowest_grade_is_safest(scenario: Scenario, counts: [Size], policy: 
   lowest = with_extras(grades, 0, counts.sum(), chance)
   spread = with_spread(grades, counts, chance)
   all_move_down([], grades, counts, chance)
-  only_waiting_matters([], lowest, :anyone_refused)
   only_waiting_matters([], spread, :anyone_refused)
   cancel_factor(
     average(lowest, :anyone_refused),
