@@ -46,6 +46,7 @@ repeats go up to 100,000. With no file, or with `-`, the night is read from stan
 | `--compensation AMOUNT` | What each refused room costs, with up to 2 decimal places and no thousands separator. Required. |
 | `--new-chance CHANCE` | The chance that an extra booking shows up, above 0%. The default is 100%. |
 | `--exact` | Print every digit. Otherwise the risk is rounded up, and averages go to the nearest. |
+| `--total` | End the table with a row for the whole hotel, as shown below. |
 
 The exit code is 0 with a report, even one that's over the limit. It's 1 for a mistake in the night,
 2 for a wrong option or a file that can't be read, and 3 if the report couldn't be written. A closed
@@ -60,6 +61,22 @@ more if its chances have many decimal places. A slip such as `x40000` for `x40` 
 and so can a `--new-chance` of 0.01% or less, which may suggest millions of bookings. Each
 scenario takes about as long as a night of its own, or up to three times that if their new chances
 differ and are that low.
+
+## The Total row
+With `--total`, friday.txt's table is:
+
+    Grade     Rooms  Rooms booked  Extra bookings
+    standard     40            48               2
+    deluxe       12             9               2
+    suite         4             2               2
+    Total        56            59               2
+
+Rooms and rooms booked are added up, but **extra bookings aren't**, because the grades share their
+spare rooms. Here, taking 2 in every grade would make the risk 30.2%. The Total is the most that the
+hotel can take in all. That's always the lowest grade's number, since its guests can use any room.
+In better grades, or in a mix, fewer may fit, so add such bookings to the night and run it again.
+
+The hotel's row is always the last, even if a grade is named Total.
 
 ## Scenarios
 A storm keeps many parties away at once, and an average chance hides that. So list the ways that the
@@ -120,6 +137,8 @@ These hold for any input, whenever the run finishes.
 - A grade's suggested extra bookings, or any smaller number from 1 up, keep the whole night's exact
   risk within the limit, with each scenario using its own new chance. Any larger number puts it
   over. If it's over already, every suggestion is 0 (`extra_bookings`).
+- More extra bookings than the lowest grade's suggestion put the whole night over the limit, however
+  they're spread among the grades (`no_spread_takes_more`).
 
 **The report,** down to its printed digits (`report`)
 - The first three lines have the whole night's figures, and each scenario has a line with its own.
@@ -130,6 +149,8 @@ These hold for any input, whenever the run finishes.
   `--exact`, nothing is rounded.
 - "If everyone arrives" has the true rooms demanded, filled and refused.
 - The table has a row for each grade, with its own numbers and suggestion.
+- With `--total`, and only then, the table ends with a row named Total. It counts each grade's rooms
+  and bookings exactly once, and has the lowest grade's suggestion. The rules above hold either way.
 - Once the command has read its options and its input, it prints this report for them, unless the
   output fails. A night with a mistake gets exit code 1 and no report (`main`).
 

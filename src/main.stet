@@ -23,7 +23,7 @@ data Options {
   limit: Limit,  // the highest chance of turning anyone away that the desk accepts, such as 5%
   new_chance: NewChance = chance.certain,  // the chance that an extra booking shows up
   exact: Bool,  // print every digit, and round nothing
-  total: Bool,  // add a Total row, with the most extra bookings that the whole hotel can take
+  total: Bool,  // add a Total row, whose extra bookings are the lowest grade's, not a sum
 }
 
 Options is cli.Cli {
