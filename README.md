@@ -111,15 +111,18 @@ limit. A scenario of 0% is a what-if, which gets its line and changes no other f
 arrives" and "Rooms booked" count every booking, whatever its chances.
 
 ## What's proved
-These hold for any input, whenever the run finishes.
+These hold for any input, whenever the run finishes. They assume that parties are independent within
+a scenario, and that a party's rooms may be split between grades or hotels. If yours are kept
+together, the real risk can be higher.
 
 **Reading the night**
 - Splitting the input into lines drops nothing but line ends, and leaves none inside a line, so a
   comment can't hide the next line (`lines.split`). NOTES.md lists the line ends.
 - A night is accepted exactly when it has a grade, every line is understood, and any scenarios'
   chances add up to exactly 100%. It then has just the grades and scenarios that are listed, in
-  order, and each grade has all the bookings that name it. A wrong line is reported first, by the
-  number of the first one, and otherwise a wrong sum is refused with its exact value (`parse`).
+  order, and each grade has all the bookings that name it (`parse`).
+- A night with a wrong line is refused for the first such line. Only if every line is right is it
+  refused for a wrong sum of the scenarios' chances (`parse`).
 - In each scenario a booking has its `if` chance, or else its first chance, and no `if` is ignored
   (`parse`, `no_if_is_ignored`).
 - A chance is exactly the percentage that was written, and the compensation is exactly the amount
@@ -132,13 +135,17 @@ These hold for any input, whenever the run finishes.
 - The whole night's three figures are exactly the scenarios' own, weighted by their chances
   (`odds_across`), and a scenario of 0% changes none of them (`a_what_if_changes_nothing`).
 - In every outcome, rooms demanded equal rooms filled plus rooms refused (`place`).
-- A spare room never makes up for a shortfall in a better grade, and the rooms refused are no more
-  than a real shortfall (`nobody_moves_down`, `nobody_is_refused_needlessly`).
-- A grade's suggested extra bookings, or any smaller number from 1 up, keep the whole night's exact
-  risk within the limit, with each scenario using its own new chance. Any larger number puts it
-  over. If it's over already, every suggestion is 0 (`extra_bookings`).
-- More extra bookings than the lowest grade's suggestion put the whole night over the limit, however
-  they're spread among the grades (`no_spread_takes_more`).
+- The rooms refused are the fewest possible without moving anyone to a lower grade
+  (`nobody_moves_down`, `nobody_is_refused_needlessly`).
+
+**Extra bookings,** each for one room, at the new chance that applies in each scenario
+- **If no other grade takes any,** a grade can take up to its suggestion and keep the whole night's
+  exact risk within the limit. Any more put it over. If it's over already, every suggestion is 0
+  (`extra_bookings`).
+- Taking more than the Total, which is the lowest grade's suggestion, puts the night over the limit
+  however they're spread among the grades (`no_spread_takes_more`). **Keeping to the Total is proved
+  safe only if they all go in the lowest grade.** A mix can go over, even if no grade passes its own
+  number.
 
 **The report,** down to its printed digits (`report`)
 - The first three lines have the whole night's figures, and each scenario has a line with its own.
@@ -162,13 +169,15 @@ These hold for any input, whenever the run finishes.
 - Which spellings are the same grade's or scenario's name. The proof and the code ask the same
   library function.
 - Reading the options (such as which amounts are refused, there or in a scenario) and the file or
-  standard input, the wording of messages, and exit codes 2 and 3.
-- The rest of the report: the limit, the new chances and each scenario's name and chance as they're
+  standard input, and exit codes 2 and 3.
+- The messages for mistakes, including the line number or the sum that they print.
+- The rest of the report: how the names, the limit, the new chances and the scenarios' chances are
   printed back, the table's headings and layout, the fixed wording after the third line, and that an
   exact number has no needless zeros.
 - That a run finishes.
 
 ## What's checked as it runs
-- That a number which is printed in full has a last digit. If it didn't, the run would stop.
-- That the factor which two denominators share divides both. If it didn't, the run would stop.
-- Overflow and indexes, where they aren't proved safe.
+If one of these checks failed, the run would stop, and print no report.
+- That a number which is printed in full has lost no digit.
+- That nothing is lost to rounding when the scenarios' figures are added up.
+- That no number overflows and no index is out of range, where that isn't proved.
