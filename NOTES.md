@@ -1,34 +1,7 @@
 # Notes
 
 ## Open questions
-SPEC.md is silent on these. Each has the answer that the program follows for now.
-
-- **What are the Total row's extra bookings?** The most that the hotel can take in all and stay
-  within the limit, and not the column's sum, which the desk has been writing down by hand. The
-  grades share their spare rooms, so the sum can break rule 5. On README.md's friday.txt, each
-  grade can take 2, and all 6 would make the risk 30.2%, against a limit of 5%. The Total is 2.
-- **In which grades may the Total's extra bookings be taken?** They're sure to fit in the lowest,
-  whose guests can use any room. In better grades fewer may fit, and the report doesn't say which
-  mixes do. The alternative is a smaller number that's safe in any grade, but the ticket's example
-  has a Total of 5 where deluxe can take 0.
-- **May a party that arrives be split up?** Yes. It arrives or cancels as a whole, but its rooms are
-  then placed one by one, so some may be upgraded or refused and others not. A hotel that keeps
-  parties together would refuse more rooms than the program says, and could do so more often.
-  With one room in each of two grades, a 90% party of two in the lower has a risk of 0%, not 90%.
-- **What is a booking's size?** A number of rooms, and not of people.
-- **Do parties affect each other?** Only through the scenarios that the desk lists, such as a storm.
-  Exactly one scenario happens, and within it the parties are independent.
-- **How is compensation set?** It's one amount for each room refused, whatever its grade. A scenario
-  may have its own amount.
-- **What is an extra booking?** One room, with a chance of showing up that the desk gives, for the
-  night or for a scenario. If it gives none, the chance is 100%, which is safe whatever the real
-  chance is.
-- **What does "on its own" mean?** That no other grade takes extra bookings. The extra guests may
-  still be upgraded, so the suggestions for two grades can't be added together.
-- **How long may a run take?** As long as the exact answer needs, with no warning, and README.md has
-  the times. The alternative is to refuse a night whose bookings or suggestions pass some limit.
-- **Should a night say where it ends?** It doesn't, so a file that's cut short may be read as a
-  smaller night with less risk, as when `x36` becomes `x3`. The alternative is a required last line.
+None. The owner has settled the earlier ones, and their answers are in README.md and below.
 
 ## Rules that must always hold
 1. The chance of turning anyone away and the expected compensation are exact. Every way that the
@@ -47,8 +20,16 @@ SPEC.md is silent on these. Each has the answer that the program follows for now
    amount.
 9. The Total row's rooms and rooms booked count each grade exactly once, and `--total` changes no
    other figure.
+10. Whenever the report gives the hotel's Total, it says where that's sure to fit.
+11. Whatever a grade's name, its three numbers are shown in the order of their headings.
 
 ## Other rules
+- A party that arrives has its rooms placed one by one, so some may be upgraded or refused and
+  others not. With one room in each of two grades, a 90% party of two in the lower has a risk of 0%.
+- A refused room costs the same whatever its grade.
+- A night needs no last line, so a file that's cut short may be read as a smaller night.
+- No run is refused for being long. A night of more than 3,000 bookings gets one line on standard
+  error as soon as it's read, and the same report and exit code even if that line can't be written.
 - A risk that exactly equals the limit is within it.
 - If the whole night's risk is already over the limit, the report says OVER, and every grade can
   take 0 more. One scenario's risk may be over the limit while the night is within it.
