@@ -46,7 +46,7 @@ repeats go up to 100,000. With no file, or with `-`, the night is read from stan
 | `--compensation AMOUNT` | What each refused room costs, with up to 2 decimal places and no thousands separator. Required. |
 | `--new-chance CHANCE` | The chance that an extra booking shows up, above 0%. The default is 100%. |
 | `--exact` | Print every digit. Otherwise the risk is rounded up, and averages go to the nearest. |
-| `--total` | End the table with a row for the whole hotel, as shown below. |
+| `--total` | End the table with a row for the whole hotel, and say where its extra bookings fit, as shown below. |
 
 The exit code is 0 with a report, even one that's over the limit. It's 1 for a mistake in the night,
 2 for a wrong option or a file that can't be read, and 3 if the report couldn't be written. A closed
@@ -63,13 +63,17 @@ scenario takes about as long as a night of its own, or up to three times that if
 differ and are that low.
 
 ## The Total row
-With `--total`, friday.txt's table is:
+With `--total`, friday.txt's report ends:
 
     Grade     Rooms  Rooms booked  Extra bookings
     standard     40            48               2
     deluxe       12             9               2
     suite         4             2               2
     Total        56            59               2
+
+    Each extra booking is for one room, and shows up with a chance of 90%.
+    A grade's number holds only if no other grade takes any.
+    The Total's extra bookings are sure to fit only if they all go in the lowest grade.
 
 Rooms and rooms booked are added up, but **extra bookings aren't**, because the grades share their
 spare rooms. Here, taking 2 in every grade would make the risk 30.2%. The Total is the most that the

@@ -450,12 +450,50 @@ test "--total adds the whole hotel's row under the best grade's" with scenarios 
 
     Each extra booking is for one room, and shows up with a chance of 90%.
     A grade's number holds only if no other grade takes any.
+    The Total's extra bookings are sure to fit only if they all go in the lowest grade.
 
     """
   with_tool(() => {
     write_file("friday.txt", night)
     expect run_command("friday.txt --limit 5% --compensation 180 --new-chance 90% --total")
       == CommandResult { stdout }
+  })
+}
+
+test "the report says where the Total fits, since a mix that keeps to every number can go over"
+    with scenarios {
+  night = """
+    grade standard 100
+    grade deluxe 40
+    grade suite 20
+    booking 1 standard 90% x96
+    booking 1 deluxe 90% x41
+    booking 1 suite 90% x17
+
+    """
+  stdout = """
+    Chance of turning anyone away: 0%, within the limit of 5%
+    Expected rooms refused: 0.0000
+    Expected compensation: 0.00
+    If everyone arrives: 154 rooms demanded, 154 filled, 0 refused
+
+    Grade     Rooms  Rooms booked  Extra bookings
+    standard    100            96              17
+    deluxe       40            41               5
+    suite        20            17               3
+    Total       160           154              17
+
+    Each extra booking is for one room, and shows up with a chance of 90%.
+    A grade's number holds only if no other grade takes any.
+    The Total's extra bookings are sure to fit only if they all go in the lowest grade.
+
+    """
+  options = "--limit 5% --compensation 180 --new-chance 90% --total"
+  mix = "booking 1 standard 90% x12\nbooking 1 deluxe 90% x2\nbooking 1 suite 90% x3"
+  with_tool(() => {
+    expect run_command(options, input: night) == CommandResult { stdout }
+    expect first_lines(options, night + mix)[0].contains(", OVER ")
+    expect first_lines(options, night + "booking 1 standard 90% x17")[0].contains(", within ")
   })
 }
 
@@ -483,6 +521,7 @@ test "a night that's over the limit has its Total, with no extra bookings" with 
 
     Each extra booking is for one room, and shows up with a chance of 90%.
     A grade's number holds only if no other grade takes any.
+    The Total's extra bookings are sure to fit only if they all go in the lowest grade.
 
     """
   expect_report("--total --limit 5% --compensation 180 --new-chance 90%", night, stdout)
@@ -511,6 +550,7 @@ test "a hotel of one grade has its Total, with scenarios too" with scenarios {
     Each extra booking is for one room, and shows up with a chance of 91%.
     If storm, that chance is 60%.
     A grade's number holds only if no other grade takes any.
+    The Total's extra bookings are sure to fit only if they all go in the lowest grade.
 
     """
   expect_report("--limit 5% --compensation 180 --new-chance 91% --total", night, stdout)
@@ -536,6 +576,7 @@ test "a grade named Total keeps its own row, and the hotel's is last" with scena
 
     Each extra booking is for one room, and shows up with a chance of 100%.
     A grade's number holds only if no other grade takes any.
+    The Total's extra bookings are sure to fit only if they all go in the lowest grade.
 
     """
   expect_report("--limit 25% --compensation 100 --exact --total", night, stdout)
@@ -562,6 +603,7 @@ test "a total may pass 100,000, and widens its column" with scenarios {
 
     Each extra booking is for one room, and shows up with a chance of 100%.
     A grade's number holds only if no other grade takes any.
+    The Total's extra bookings are sure to fit only if they all go in the lowest grade.
 
     """
   expect_report("--limit 5% --compensation 100 --total", night, stdout)

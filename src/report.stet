@@ -18,6 +18,9 @@ import ./ratio { Ratio, equals_compare_alike, ratio_of }
 const places = 4
 const alignments: [unicode.Align] = [:left, :right, :right, :right]
 
+const where_total_fits =
+  "The Total's extra bookings are sure to fit only if they all go in the lowest grade.\n"
+
 pub type Digits = rounded | exact
 
 // A risk is printed exactly, or else it says that it's rounded up.
@@ -99,12 +102,15 @@ pub fn report(
   has_total: Bool,
 ) -> Text {
   claim any odds: Text, full_house: Text, scenarios: List<Text>, rows: List<List<Text>> {
-    result == laid_out(odds, full_house, scenarios, rows, new_chances(forecast, policy))
+    result == laid_out(odds, full_house, scenarios, rows, new_chances(forecast, policy), has_total)
       and tells_odds(odds, possibilities_of(forecast), compensation, policy.limit, digits)
       and tells_worst_case(full_house, forecast.night)
       and tells_scenarios(scenarios, forecast.scenarios, compensation, digits)
       and are_rows_for(rows, forecast, policy, has_total)
   }
+
+  // The desk is never given a Total without being told where it fits.
+  claim result.ends_with(where_total_fits) == has_total
 
   possibilities = forecast.possibilities()
   odds = odds_across(possibilities, compensation)
@@ -120,6 +126,7 @@ pub fn report(
     scenario_lines(forecast.scenarios, odds.by_scenario, digits, proof_only(compensation)),
     grade_rows(forecast, policy, has_total),
     new_chances(forecast, policy),
+    has_total,
   )
 }
 
@@ -129,11 +136,13 @@ fn laid_out(
   scenarios: [Text],
   rows: [List<Text>],
   footnote: Str,
+  has_total: Bool,
 ) -> Text {
   claim result.starts_with(odds)
   claim result.contains(full_house)
   claim result.contains(scenarios.join(""))
   claim result.contains(unicode.format_table(rows, alignments))
+  claim result.ends_with(where_total_fits) == has_total
 
   gap = if scenarios.is_empty() { "" } else { "\n" }
   """
@@ -141,7 +150,7 @@ fn laid_out(
 
     {scenarios.join("")}{gap}{unicode.format_table(rows, alignments)}
     {footnote}A grade's number holds only if no other grade takes any.
-
+    {if has_total { where_total_fits } else { "" }}
     """
 }
 

@@ -117,8 +117,14 @@ pub fn expected_report(hotel: Hotel, terms: Terms) -> Text {
     lines.push("If S{index}, that chance is {short_percent(own)}.")
   }
 
-  lines.push("A grade's number holds only if no other grade takes any.\n")
-  lines.join("\n")
+  lines.push("A grade's number holds only if no other grade takes any.")
+  if terms.has_total {
+    lines.push(
+      "The Total's extra bookings are sure to fit only if they all go in the lowest grade."
+    )
+  }
+
+  lines.join("\n") + "\n"
 }
 
 fn cell(number: Int, width: Int) -> Text { "{number}".pad_start(width) }

@@ -33,7 +33,8 @@ END
 "$PROGRAM" night --limit 5% --compensation 180 --new-chance 90% > out
 diff expected out
 
-# --total adds one line, and changes no other.
+# --total adds its row and a last line, and changes no other.
 awk '{ print } /^suite/ { print "Total      2000          2180              14" }' expected > with_total
+echo "The Total's extra bookings are sure to fit only if they all go in the lowest grade." >> with_total
 "$PROGRAM" night --limit 5% --compensation 180 --new-chance 90% --total > out
 diff with_total out
