@@ -425,7 +425,7 @@ test "any hotel's report with scenarios is the slow model's" (
   check_report(hotel.model().with_scenarios(listed), drawn)
 }
 
-// The rest is about --total.
+// These are about --total.
 
 test "--total adds the whole hotel's row under the best grade's" with scenarios {
   night = """
@@ -680,4 +680,35 @@ test "the hotel can take the Total's extra bookings, and one more is too many in
     expect total == 0 or first_lines(chosen.options(), lowest.file())[0].contains(", within ")
     expect first_lines(chosen.options(), spread.file())[0].contains(", OVER ")
   })
+}
+
+// These are about how a grade's name is printed.
+
+test "a direction mark in a grade's name is printed as U+FFFD, in one column" with scenarios {
+  night = """
+    scenario storm\u{200f} 100%
+    grade suite 2
+    grade suite\u{200f} 3
+    grade \u{200e}top 1
+    grade a\u{61c}b 1
+    """
+  stdout = """
+    Chance of turning anyone away: 0%, within the limit of 5%
+    Expected rooms refused: 0.0000
+    Expected compensation: 0.00
+    If everyone arrives: 0 rooms demanded, 0 filled, 0 refused
+
+    If storm\u{fffd} (100%): risk 0%, rooms refused 0.0000, compensation 0.00
+
+    Grade   Rooms  Rooms booked  Extra bookings
+    suite       2             0               7
+    suite\u{fffd}      3             0               5
+    \u{fffd}top        1             0               2
+    a\u{fffd}b         1             0               1
+
+    Each extra booking is for one room, and shows up with a chance of 100%.
+    A grade's number holds only if no other grade takes any.
+
+    """
+  expect_report("--limit 5% --compensation 1", night, stdout)
 }
