@@ -290,7 +290,7 @@ spec fn is_row_for(row: [Text], forecast: Forecast, at: Int, policy: Policy) -> 
 
   grade = forecast.night.grades[at]
   row.size == 4
-    and row[0] == grade.name
+    and row[0] == replace_control_chars(grade.name)
     and parsed_int(row[1]) == Int(grade.rooms)
     and parsed_int(row[2]) == grade.bookings.sum(booking => booking.size)
     and parsed_int(row[3]) is some(most)
@@ -328,7 +328,8 @@ fn grade_rows(forecast: Forecast, policy: Policy, has_total: Bool) -> List<List<
   extras = extra_bookings(forecast, policy)
   var rows: List<List<Text>> = [["Grade", "Rooms", "Rooms booked", "Extra bookings"]]
   for at, grade in forecast.night.grades {
-    rows.push([grade.name, "{grade.rooms}", "{grade.rooms_booked()}", "{extras[at]}"])
+    name = replace_control_chars(grade.name)
+    rows.push([name, "{grade.rooms}", "{grade.rooms_booked()}", "{extras[at]}"])
   }
 
   if has_total {
