@@ -52,3 +52,53 @@ test "a scenario's name can't hide its figures on a terminal" {
   text = report_on([hiding])
   expect text.contains("If a\u{fffd}[8m (100%): risk 25%") and not text.contains("\u{1b}")
 }
+
+// A character of each kind that Unicode's direction rules treat differently.
+type Direction = left_to_right | right_to_left | weak
+
+table Sample    | char: Char  | direction: Direction {
+  latin         | 'a'         | :left_to_right
+  wide          | '\u{5ba4}'  | :left_to_right
+  hebrew        | '\u{5d0}'   | :right_to_left
+  arabic        | '\u{628}'   | :right_to_left
+  adlam         | '\u{1e900}' | :right_to_left
+  question_mark | '\u{61f}'   | :right_to_left
+  unassigned    | '\u{5ff}'   | :right_to_left
+  digit         | '7'         | :weak
+  arabic_digit  | '\u{663}'   | :weak
+  vowel_point   | '\u{5b8}'   | :weak
+  hyphen        | '-'         | :weak
+  bracket       | '('         | :weak
+  emoji         | '\u{1f6cf}' | :weak
+  joiner        | '\u{200d}'  | :weak
+  ltr_mark      | '\u{200e}'  | :left_to_right
+  rtl_mark      | '\u{200f}'  | :right_to_left
+  rtl_override  | '\u{202e}'  | :right_to_left
+  rtl_isolate   | '\u{2067}'  | :right_to_left
+}
+
+// A line takes its direction from its first strong character, and a number takes its own from the
+// nearest one before it. An override or an isolate would reach further, so there must be none.
+fn shows_numbers_in_order(row: Str) -> Bool {
+  samples = row.chars.filter_map(char => Sample.all.first_where(sample => sample.char == char))
+  strong = samples.map(sample => sample.direction).filter(direction => direction is not :weak)
+  strong.first() != some(:right_to_left)
+    and strong.last() != some(:right_to_left)
+    and not samples.any(sample => sample is :rtl_override | :rtl_isolate)
+}
+
+type AnyName = List<Sample> where 1 <= it.size <= 5
+
+test "whatever a grade's name, its numbers are shown in order under their headings" (
+  drawn: AnyName,
+) {
+  name = drawn.map(sample => "{sample.char}").join("")
+  forecast = night_file.parse("grade {name} 40\nbooking 38 {name} 100%")
+  policy = Policy { limit: chance_of("5%"), new_chance: chance_of("100%") }
+  text = report(forecast, Compensation { cents: 0 }, policy, :rounded, has_total: false)
+  (headings, row) = (text.lines()[5], text.lines()[6])
+
+  expect shows_numbers_in_order(row)
+  expect row.ends_with("     40            38               2")
+  expect unicode.display_width(row) == unicode.display_width(headings)
+}
