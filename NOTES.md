@@ -35,7 +35,11 @@ None. The owner has settled the earlier ones, and their answers are in README.md
   take 0 more. One scenario's risk may be over the limit while the night is within it.
 - If a night's scenarios don't add up to 100% and it also has no grade, the message gives the sum.
 - A control character or a direction mark in a name is printed as U+FFFD, in a scenario's lines as
-  in the grade table, so that a name can't hide a figure on a terminal.
+  in the grade table, so that a name can't hide a figure on a terminal. Two grades that differ only
+  in which of these they have, or by another invisible character such as U+200B, still look alike.
+- In the table, a name that has a right-to-left character once that's done gets a U+200E on each
+  side, which takes no width. Those characters are Unicode 17.0's classes R and AL, including the
+  unassigned code points that default to them. Other names, scenarios' lines and messages get none.
 - A line, and so a comment, ends at LF, CR, CR LF, a vertical tab, a form feed, U+001C to U+001E,
   U+0085, U+2028 or U+2029. Each counts as one line in a message.
 - A comment needn't be UTF-8. So a lone byte 0x85, which is "…" in Windows-1252, doesn't end one.

@@ -159,9 +159,11 @@ together, the real risk can be higher.
 - Rooms refused and compensation are each rounded once, to the nearest, and a half goes up. With
   `--exact`, nothing is rounded.
 - "If everyone arrives" has the true rooms demanded, filled and refused.
-- The table has a row for each grade, with its own numbers and suggestion.
+- The table has a row for each grade, with its own numbers and suggestion. Each row is written as its
+  name and then its three numbers, in order, with only spaces between them (`lined_up`).
 - With `--total`, and only then, the table ends with a row named Total. It counts each grade's rooms
-  and bookings exactly once, and has the lowest grade's suggestion. The rules above hold either way.
+  and bookings exactly once, and has the lowest grade's suggestion. The report then, and only then,
+  ends by saying where those bookings are sure to fit. The rules above hold either way.
 - Once the command has read its options and its input, it prints this report for them, unless the
   output fails. A night with a mistake gets exit code 1 and no report (`main`).
 
@@ -176,8 +178,11 @@ together, the real risk can be higher.
   standard input, and exit codes 2 and 3.
 - The messages for mistakes, including the line number or the sum that they print.
 - The rest of the report: how the names, the limit, the new chances and the scenarios' chances are
-  printed back, the table's headings and layout, the fixed wording after the third line, and that an
-  exact number has no needless zeros.
+  printed back, the table's headings and column widths, the other fixed wording after the third line,
+  and that an exact number has no needless zeros.
+- That a display keeps a row's numbers in order beside a Hebrew or Arabic name, which has a U+200E on
+  each side for that. The directions are Unicode 17.0's, so an older display may still turn a row
+  around for a rare mark, digit or symbol that's too new for it.
 - That a run finishes.
 
 ## What's checked as it runs

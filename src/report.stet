@@ -2,11 +2,12 @@
 part proofs/report
 
 import printf { replace_control_chars }
-import unicode
 import ./chance { Chance }
+import ./columns { lined_up }
 import ./compensation { Compensation }
 import ./forecast { Forecast, Scenario, possibilities_of }
 import ./fraction { Fraction, rounding_up }
+import ./grade_name { printed_name }
 import ./headroom { Policy, extra_bookings, is_most, is_within }
 import ./meaning { cost, overall, overall_cost }
 import ./night { Grade, Night, grade_steps, steps_of }
@@ -16,7 +17,6 @@ import ./outcome
 import ./ratio { Ratio, equals_compare_alike, ratio_of }
 
 const places = 4
-const alignments: [unicode.Align] = [:left, :right, :right, :right]
 
 const where_total_fits =
   "The Total's extra bookings are sure to fit only if they all go in the lowest grade.\n"
@@ -141,14 +141,14 @@ fn laid_out(
   claim result.starts_with(odds)
   claim result.contains(full_house)
   claim result.contains(scenarios.join(""))
-  claim result.contains(unicode.format_table(rows, alignments))
+  claim result.contains(lined_up(rows))
   claim result.ends_with(where_total_fits) == has_total
 
   gap = if scenarios.is_empty() { "" } else { "\n" }
   """
     {odds}If everyone arrives: {full_house}
 
-    {scenarios.join("")}{gap}{unicode.format_table(rows, alignments)}
+    {scenarios.join("")}{gap}{lined_up(rows)}
     {footnote}A grade's number holds only if no other grade takes any.
     {if has_total { where_total_fits } else { "" }}
     """
@@ -290,7 +290,7 @@ spec fn is_row_for(row: [Text], forecast: Forecast, at: Int, policy: Policy) -> 
 
   grade = forecast.night.grades[at]
   row.size == 4
-    and row[0] == replace_control_chars(grade.name)
+    and row[0] == printed_name(grade.name)
     and parsed_int(row[1]) == Int(grade.rooms)
     and parsed_int(row[2]) == grade.bookings.sum(booking => booking.size)
     and parsed_int(row[3]) is some(most)
@@ -328,7 +328,7 @@ fn grade_rows(forecast: Forecast, policy: Policy, has_total: Bool) -> List<List<
   extras = extra_bookings(forecast, policy)
   var rows: List<List<Text>> = [["Grade", "Rooms", "Rooms booked", "Extra bookings"]]
   for at, grade in forecast.night.grades {
-    name = replace_control_chars(grade.name)
+    name = printed_name(grade.name)
     rows.push([name, "{grade.rooms}", "{grade.rooms_booked()}", "{extras[at]}"])
   }
 

@@ -1,3 +1,4 @@
+import unicode
 import ./night_file
 
 fn chance_of(text: Str) -> Chance { Chance.read(text) else panic("that's a chance") }
