@@ -125,6 +125,11 @@ fn most_bookings(
   policy: Policy,
 ) -> Int {
   proved require are_cut_at(cuts, scenarios, at)
+
+  // Each try costs a scenario more the larger the number is, even if its own night allows far
+  // fewer. So the desk mustn't be kept waiting for one that can't change the answer.
+  proved require every scenario in scenarios { scenario.chance.yes > 0 }
+
   claim are_cut_at(cuts, scenarios, at)
   claim result == 0 or (result > 0 and can_take(scenarios, at, result, policy))
   claim not can_take(scenarios, at, result + 1, policy)
