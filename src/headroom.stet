@@ -89,7 +89,7 @@ pub fn extra_bookings(forecast: Forecast, policy: Policy) -> List<Int> {
   claim is_within(overall(possibilities_of(forecast), :anyone_refused), policy.limit)
     or every most in result { most == 0 }
 
-  scenarios = forecast.possibilities()
+  scenarios = forecast.possibilities().filter(scenario => scenario.chance.yes > 0)
   var extras = List.filled(forecast.night.grades.size, 0)
   var cuts = scenarios.map(scenario => Cut(scenario.night))
   for at in reverse 0..extras.size {
@@ -103,10 +103,15 @@ pub fn extra_bookings(forecast: Forecast, policy: Policy) -> List<Int> {
     proof search_is_enough(extras[at], scenarios, at, policy)
   }
 
+  spec all = possibilities_of(forecast)
+  prove every at, most in extras { is_most(most, all, at, policy) } by {
+    what_ifs_change_no_suggestion(most, all, at, policy)
+  }
+
   prove every at, most in extras {
-    most == 0 or is_within(overall(scenarios, :anyone_refused), policy.limit)
+    most == 0 or is_within(overall(all, :anyone_refused), policy.limit)
   } by {
-    no_room_when_over(most, scenarios, at, policy)
+    no_room_when_over(most, all, at, policy)
   }
 
   extras

@@ -1,4 +1,4 @@
-// Why a search by halving is enough.
+// Why a search by halving is enough, and can leave out the scenarios of 0%.
 part of headroom
 
 proof fn more_waiting_is_riskier(fewer: Int, more: Int, steps: [Step]) {
@@ -111,4 +111,51 @@ proof fn no_room_when_over(most: Int, scenarios: [Scenario], at: Int, policy: Po
   if most > 0 { one_fewer_is_within(scenarios, at, 1, policy) }
 
   prove risk_shares(scenarios, at, 0, policy) == score_shares(scenarios, :anyone_refused)
+}
+
+spec fn without_what_ifs(scenarios: [Scenario]) -> [Scenario] {
+  scenarios.filter(scenario => scenario.chance.yes > 0)
+}
+
+proof fn what_ifs_add_no_risk(scenarios: [Scenario], at: Int, count: Int, policy: Policy) {
+  decreases scenarios.size
+  claim sum_of(risk_shares(without_what_ifs(scenarios), at, count, policy))
+    .equals(sum_of(risk_shares(scenarios, at, count, policy)))
+
+  if scenarios.last() is some(last) {
+    earlier = scenarios[..scenarios.size - 1]
+    what_ifs_add_no_risk(earlier, at, count, policy)
+    share = share_of_risk(last, at, count, policy)
+    all = risk_shares(earlier, at, count, policy)
+    kept = risk_shares(without_what_ifs(earlier), at, count, policy)
+    prove risk_shares(scenarios, at, count, policy) == all + [share]
+    prove sum_of(all + [share]) == sum_of(all).plus(share)
+    if last.chance.yes > 0 {
+      prove without_what_ifs(scenarios) == without_what_ifs(earlier) + [last]
+      prove risk_shares(without_what_ifs(scenarios), at, count, policy) == kept + [share]
+      prove sum_of(kept + [share]) == sum_of(kept).plus(share)
+      ratio.adding_to_equals(sum_of(kept), sum_of(all), share, sum_of(kept).plus(share))
+    } else {
+      prove without_what_ifs(scenarios) == without_what_ifs(earlier)
+      prove share.part == 0
+      ratio.adding_to_equals(sum_of(kept), sum_of(all), share, sum_of(kept))
+    }
+  }
+}
+
+proof fn what_ifs_change_no_suggestion(most: Int, scenarios: [Scenario], at: Int, policy: Policy) {
+  require is_most(most, without_what_ifs(scenarios), at, policy)
+  claim is_most(most, scenarios, at, policy)
+
+  prove every count: Size {
+    can_take(scenarios, at, count, policy)
+      == can_take(without_what_ifs(scenarios), at, count, policy)
+  } by {
+    what_ifs_add_no_risk(scenarios, at, count, policy)
+    equals_compare_alike(
+      sum_of(risk_shares(without_what_ifs(scenarios), at, count, policy)),
+      sum_of(risk_shares(scenarios, at, count, policy)),
+      ratio_of(policy.limit),
+    )
+  }
 }
