@@ -58,9 +58,19 @@ grades or hotels. NOTES.md has these choices and the others.
 Exact numbers get long, so the time grows steeply with the bookings, entered or suggested. A full
 hotel of 1,000 rooms takes about a second, 2,000 a few seconds, and 7,000 one to three minutes, or
 more if its chances have many decimal places. A slip such as `x40000` for `x40` can take far longer,
-and so can a `--new-chance` of 0.01% or less, which may suggest millions of bookings. Each
-scenario takes about as long as a night of its own, or up to three times that if their new chances
-differ and are that low.
+and so can a `--new-chance` of 0.01% or less, which may suggest millions of bookings.
+
+A scenario of 0% adds no more than about the time of its own night. Any other takes about that long
+too, unless the new chances differ and one is very low. It's then counted with all the bookings that
+are suggested, however unlikely it is, and one such scenario can make a run 5 to 15 times as long.
+These times are for grades of 600, 300 and 100 rooms, half booked at 90%, and a second scenario with
+`new-chance 33.3333%`, whose own night takes about 0.1 s:
+
+| `--new-chance` | Without it, or with it at 0% | With it at 0.0001% or 1% |
+|-|-|-|
+| 1% | about 0.2 s | about 1.5 s |
+| 0.1% | 1.5 to 3 s | 14 to 22 s |
+| 0.02% | 12 to 17 s | 90 to 130 s |
 
 ## The Total row
 With `--total`, friday.txt's report ends:
@@ -146,6 +156,7 @@ together, the real risk can be higher.
 - **If no other grade takes any,** a grade can take up to its suggestion and keep the whole night's
   exact risk within the limit. Any more put it over. If it's over already, every suggestion is 0
   (`extra_bookings`).
+- The search for them is never given a scenario of 0% (`most_bookings`).
 - Taking more than the Total, which is the lowest grade's suggestion, puts the night over the limit
   however they're spread among the grades (`no_spread_takes_more`). **Keeping to the Total is proved
   safe only if they all go in the lowest grade.** A mix can go over, even if no grade passes its own
@@ -183,7 +194,7 @@ together, the real risk can be higher.
 - That a display keeps a row's numbers in order beside a Hebrew or Arabic name, which has a U+200E on
   each side for that. The directions are Unicode 17.0's, so an older display may still turn a row
   around for a rare mark, digit or symbol that's too new for it.
-- That a run finishes.
+- That a run finishes, and that a scenario of 0% adds little time, which is measured on one night.
 
 ## What's checked as it runs
 If one of these checks failed, the run would stop, and print no report.
