@@ -58,7 +58,14 @@ grades or hotels. NOTES.md has these choices and the others.
 Exact numbers get long, so the time grows steeply with the bookings, entered or suggested. A full
 hotel of 1,000 rooms takes about a second, 2,000 a few seconds, and 7,000 one to three minutes, or
 more if its chances have many decimal places. A slip such as `x40000` for `x40` can take far longer,
-and so can a `--new-chance` of 0.01% or less, which may suggest millions of bookings.
+and so can a `--new-chance` of 0.01% or less, which may suggest millions of bookings. No run is
+refused for that, but a night of more than 3,000 bookings gets a line on standard error as soon as
+it has been read:
+
+    overbook: the night has 36015 bookings, so this may take minutes
+
+Each party counts once, and `x12` counts as twelve. **Other runs can still be long without a
+warning,** such as those with a very low new chance, very large parties or many scenarios.
 
 A scenario of 0% adds no more than about the time of its own night. Any other takes about that long
 too, unless the new chances differ and one is very low. It's then counted with all the bookings that
@@ -177,6 +184,8 @@ together, the real risk can be higher.
   ends by saying where those bookings are sure to fit. The rules above hold either way.
 - Once the command has read its options and its input, it prints this report for them, unless the
   output fails. A night with a mistake gets exit code 1 and no report (`main`).
+- Before it works out the report, the command gives one warning with the count if the night has more
+  than 3,000 bookings. A smaller night, or one with a mistake, gets none (`main`).
 
 ## What's only tested
 - That the proofs' account of a night matches SPEC.md. The whole printed report is compared with a
@@ -188,6 +197,7 @@ together, the real risk can be higher.
 - Reading the options (such as which amounts are refused, there or in a scenario) and the file or
   standard input, and exit codes 2 and 3.
 - The messages for mistakes, including the line number or the sum that they print.
+- The warning's words, that it reaches standard error at once, and that the run goes on if it can't.
 - The rest of the report: how the names, the limit, the new chances and the scenarios' chances are
   printed back, the table's headings and column widths, the other fixed wording after the third line,
   and that an exact number has no needless zeros.

@@ -8,6 +8,8 @@ import ./headroom { Policy }
 import ./night_file
 import ./report { Digits, report }
 
+const most_bookings_without_warning = 3000
+
 // Works out the chance that a hotel has to turn guests away on one night.
 //
 // FILE, or else standard input, lists the grades from the lowest to the best, the bookings, and
@@ -37,9 +39,23 @@ fn stop(exit_code: u8, message: Str) -> u8 {
   io.report(exit_code, "overbook: {system.unquoted_line(message)}")
 }
 
+// The run goes on even if this line can't be written.
+fn warn_of_wait(bookings: Int) {
+  Log.line("overbook: the night has {bookings} bookings, so this may take minutes")
+}
+
 fn main() -> u8 {
-  // A night with a mistake gets no report.
+  // A night with a mistake gets no report, and no warning.
   claim if night_file.parse failed _ { result == 1 and io.with_stdout never called }
+  claim if night_file.parse failed _ { warn_of_wait never called }
+
+  // A large night gets one warning with its count, before the long work. A smaller one gets none.
+  claim before report(forecast, _, _, _, _) {
+    parties = forecast.night.grades.sum(grade => grade.bookings.size)
+    if parties > 3000 { warn_of_wait(parties) called } else { warn_of_wait never called }
+  }
+
+  claim before warn_of_wait(_) { warn_of_wait never called and report never called }
 
   // Any other night gets one, unless it can't be written.
   claim after night_file.parse(_) returned _ { io.with_stdout called }
@@ -61,6 +77,9 @@ fn main() -> u8 {
   options = cli.read<Options>("overbook") catch e { return cli.report(e) }
   input = io.reader_or_stdin(options.file?.path()).read_all() catch e { return stop(2, "{e}") }
   forecast = night_file.parse(input) catch invalid { return stop(1, invalid.message()) }
+  bookings = forecast.night.booking_count()
+  if bookings > most_bookings_without_warning { warn_of_wait(bookings) }
+
   policy = Policy { limit: options.limit, new_chance: options.new_chance }
   digits: Digits = if options.exact { :exact } else { :rounded }
   text = report(forecast, options.compensation, policy, digits, options.total)

@@ -799,3 +799,62 @@ test "a Hebrew name's own mark is replaced, and the two around it stay" with sce
     """
   expect_report("--limit 25% --compensation 100", night, stdout)
 }
+
+// These are about the warning before a long wait.
+
+test "a night of 3,001 bookings gets a warning, and then its report" with scenarios {
+  night = "grade standard 40\nbooking 1 standard 100% x3000\nbooking 2 standard 50%\n"
+  stdout = """
+    Chance of turning anyone away: 100%, OVER the limit of 5%
+    Expected rooms refused: 2961.0000
+    Expected compensation: 532980.00
+    If everyone arrives: 3002 rooms demanded, 40 filled, 2962 refused
+
+    Grade     Rooms  Rooms booked  Extra bookings
+    standard     40          3002               0
+
+    Each extra booking is for one room, and shows up with a chance of 100%.
+    A grade's number holds only if no other grade takes any.
+
+    """
+  stderr = "overbook: the night has 3001 bookings, so this may take minutes\n"
+  set_time_limit(120s)
+  with_tool(() => {
+    expect run_command("--limit 5% --compensation 180", input: night)
+      == CommandResult { stdout, stderr }
+  })
+}
+
+test "a party counts once, whatever its size, its chances or the scenarios" with scenarios {
+  (last_line, stderr) = each(
+    ("", ""),
+    ("booking 1 g0 0%", "overbook: the night has 3001 bookings, so this may take minutes\n"),
+  )
+  night = """
+    scenario calm 100%
+    scenario storm 0%
+    grade g0 2
+    grade g1 2
+    booking 1 g0 0% x1500 if storm 100%
+    booking 1 g1 100% x1499
+    booking 12 g1 50%
+
+    """
+  set_time_limit(120s)
+  with_tool(() => {
+    run = run_command("--limit 5% --compensation 180", input: night + last_line)
+    expect run.exit_code == 0 and run.stderr == stderr
+  })
+}
+
+test "a large night with a mistake gets only the mistake's message" with scenarios {
+  (last_line, message) = each(
+    ("booking 1 suite 90%", "line 3: no grade named suite is listed above this line"),
+    ("scenario calm 90%", "the scenarios' chances add up to 90%, and not 100%"),
+  )
+  night = "grade standard 40\nbooking 1 standard 80% x36000\n{last_line}\n"
+  with_tool(() => {
+    expect run_command("--limit 5% --compensation 180", input: night)
+      == CommandResult { exit_code: 1, stderr: "overbook: {message}\n" }
+  })
+}

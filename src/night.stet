@@ -17,6 +17,8 @@ pub data Night { grades: List<Grade> }
 
 pub fn Grade.rooms_booked(self) -> Int { @bookings.sum(booking => booking.size) }
 
+pub fn Night.booking_count(self) -> Int { @grades.sum(grade => grade.bookings.size) }
+
 // Guests are placed from the lowest grade up. A grade's parties join those who are waiting, and
 // then its rooms take as many as they can. Whoever still waits after the last step is refused.
 pub type Step = party(Booking) | rooms(Rooms)
