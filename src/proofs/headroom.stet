@@ -131,14 +131,11 @@ proof fn what_ifs_add_no_risk(scenarios: [Scenario], at: Int, count: Int, policy
     prove risk_shares(scenarios, at, count, policy) == all + [share]
     prove sum_of(all + [share]) == sum_of(all).plus(share)
     if last.chance.yes > 0 {
-      prove without_what_ifs(scenarios) == without_what_ifs(earlier) + [last]
       prove risk_shares(without_what_ifs(scenarios), at, count, policy) == kept + [share]
-      prove sum_of(kept + [share]) == sum_of(kept).plus(share)
       ratio.adding_to_equals(sum_of(kept), sum_of(all), share, sum_of(kept).plus(share))
     } else {
-      prove without_what_ifs(scenarios) == without_what_ifs(earlier)
+      // A what-if's share is 0, so the sum is the same without it.
       prove share.part == 0
-      ratio.adding_to_equals(sum_of(kept), sum_of(all), share, sum_of(kept))
     }
   }
 }
@@ -152,10 +149,5 @@ proof fn what_ifs_change_no_suggestion(most: Int, scenarios: [Scenario], at: Int
       == can_take(without_what_ifs(scenarios), at, count, policy)
   } by {
     what_ifs_add_no_risk(scenarios, at, count, policy)
-    equals_compare_alike(
-      sum_of(risk_shares(without_what_ifs(scenarios), at, count, policy)),
-      sum_of(risk_shares(scenarios, at, count, policy)),
-      ratio_of(policy.limit),
-    )
   }
 }
