@@ -28,8 +28,8 @@ None. The owner has settled the earlier ones, and their answers are in README.md
   others not. With one room in each of two grades, a 90% party of two in the lower has a risk of 0%.
 - A refused room costs the same whatever its grade.
 - A night needs no last line, so a file that's cut short may be read as a smaller night.
-- No run is refused for being long. A night of more than 3,000 bookings gets one line on standard
-  error as soon as it's read, and the same report and exit code even if that line can't be written.
+- A night of more than 3,000 bookings gets the same report and exit code even if its warning can't be
+  written. A standard error that's merely full is waited for, as it is for any message.
 - A risk that exactly equals the limit is within it.
 - If the whole night's risk is already over the limit, the report says OVER, and every grade can
   take 0 more. One scenario's risk may be over the limit while the night is within it.
