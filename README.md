@@ -50,7 +50,7 @@ repeats go up to 100,000. With no file, or with `-`, the night is read from stan
 
 The exit code is 0 with a report, even one that's over the limit. It's 1 for a mistake in the night,
 2 for a wrong option or a file that can't be read, and 3 if the report couldn't be written. A closed
-pipe ends the run quietly, by SIGPIPE.
+pipe on standard output ends the run quietly, by SIGPIPE.
 
 Within a scenario, parties are taken to be independent, and one that arrives may be split between
 grades or hotels. NOTES.md has these choices and the others.
