@@ -52,8 +52,13 @@ The exit code is 0 with a report, even one that's over the limit. It's 1 for a m
 2 for a wrong option or a file that can't be read, and 3 if the report couldn't be written. A closed
 pipe on standard output ends the run quietly, by SIGPIPE.
 
-Within a scenario, parties are taken to be independent, and one that arrives may be split between
-grades or hotels. NOTES.md has these choices and the others.
+**A file that's cut short can be read as a smaller, safer night,** because a night has no closing
+line. If friday.txt stops at the `x3` of `x36`, the report gives a risk of 0%, with exit code 0. So
+check that "Rooms" and "Rooms booked" match your own counts.
+
+Within a scenario, parties are taken to be independent. One that arrives has its rooms placed one by
+one, so it may be split between grades or hotels. With one room in each of two grades, a 90% party of
+two in the lower has a risk of 0%. NOTES.md has the smaller rules.
 
 Exact numbers get long, so the time grows steeply with the bookings, entered or suggested. A full
 hotel of 1,000 rooms takes about a second, 2,000 a few seconds, and 7,000 one to three minutes, or
