@@ -1,5 +1,5 @@
 // These tests run the real main on a simulated machine.
-import server/scenarios { CommandResult, run_command, write_file }
+import server/scenarios { CommandResult, run_command }
 import ./slow_model { AnyChance, AnyHotel, AnyWeathers, Hotel, SmallHotel, million }
 import ./slow_report { Terms, expected_report }
 
@@ -13,8 +13,36 @@ const inn = """
 
 const terms = "--compensation 150.50 --limit 40% --new-chance 5%"
 
-fn with_tool(scene: fn()) {
-  scenarios.run(main, autostart: false, files: [("inn", inn)], scene)
+// Runs the command on a machine that has the file `inn`, with `night` as its standard input.
+fn run(options: Str, night: Str = "", files: [(Str, [u8])] = [("inn", inn)]) -> CommandResult {
+  var ended = CommandResult {}
+  scenarios.run(main, autostart: false, files: files, () => {
+    ended = run_command(options, input: night)
+  })
+
+  ended
+}
+
+// The whole night's risk, rooms refused and compensation.
+fn first_lines(options: Str, night: Str) -> List<Text> {
+  run(options, night).stdout.lines()[..3].map(line => "{line}")
+}
+
+// Expects exit code 0, this report and no message.
+fn expect_report(options: Str, night: Str, stdout: Str) {
+  expect run(options, night) == CommandResult { stdout }
+}
+
+// Expects exit code 1, this message and no report.
+fn expect_mistake(options: Str, night: Str, message: Str) {
+  expect run(options, night) == CommandResult { exit_code: 1, stderr: "overbook: {message}\n" }
+}
+
+// Expects exit code 2 and no report, and returns the message.
+fn refusal(options: Str, night: Str = "") -> Text {
+  ended = run(options, night)
+  expect ended.exit_code == 2 and ended.stdout == ""
+  ended.stderr
 }
 
 test "a night is read from a file or from standard input" with scenarios {
@@ -32,55 +60,36 @@ test "a night is read from a file or from standard input" with scenarios {
     A grade's number holds only if no other grade takes any.
 
     """
-  with_tool(() => {
-    expect run_command("inn {terms}") == CommandResult { stdout }
-    expect run_command(each(terms, "- {terms}"), input: inn) == CommandResult { stdout }
-  })
+  expect_report("inn {terms}", "", stdout)
+  expect_report(each(terms, "- {terms}"), inn, stdout)
 }
 
 test "bad input gets a message and no report" with scenarios {
-  with_tool(() => {
-    expect run_command(terms, input: "grade a 1\nbooking 1 b 5%") == CommandResult {
-      exit_code: 1,
-      stderr: "overbook: line 2: no grade named b is listed above this line\n",
-    }
-
-    expect run_command("missing {terms}")
-      == CommandResult { exit_code: 2, stderr: "overbook: \"missing\": no such file or folder\n" }
-  })
+  night = "grade a 1\nbooking 1 b 5%"
+  expect_mistake(terms, night, "line 2: no grade named b is listed above this line")
+  expect refusal("missing {terms}") == "overbook: \"missing\": no such file or folder\n"
 }
 
 test "a booking after a comment and a Unicode line separator is counted" with scenarios {
-  with_tool(() => {
-    stdout = run_command(terms, input: "grade a 2 # c\u{2028}booking 5 a 100%").stdout
-    expect stdout.lines()[0] == "Chance of turning anyone away: 100%, OVER the limit of 40%"
-  })
+  stdout = run(terms, "grade a 2 # c\u{2028}booking 5 a 100%").stdout
+  expect stdout.lines()[0] == "Chance of turning anyone away: 100%, OVER the limit of 40%"
 }
 
 test "a tiny risk isn't shown as none, and a near certainty says that it's rounded" with scenarios {
-  with_tool(() => {
-    tiny = run_command(terms, input: "grade a 9\nbooking 1 a 1% x10")
-    expect tiny.stdout.contains("away: 0.0001% (rounded up), within ")
-    huge = run_command(terms, input: "grade a 0\nbooking 1 a 99% x10")
-    expect huge.stdout.contains("away: 100% (rounded up), OVER ")
-    expect run_command(terms, input: "grade a 0").stdout.contains("away: 0%, within ")
-  })
+  tiny = run(terms, "grade a 9\nbooking 1 a 1% x10")
+  expect tiny.stdout.contains("away: 0.0001% (rounded up), within ")
+  huge = run(terms, "grade a 0\nbooking 1 a 99% x10")
+  expect huge.stdout.contains("away: 100% (rounded up), OVER ")
+  expect run(terms, "grade a 0").stdout.contains("away: 0%, within ")
 }
 
 test "compensation must be given, in whole cents, and can't be negative" with scenarios {
-  with_tool(() => {
-    refused = run_command("inn --limit 5% {each("", "--compensation=-1", "--compensation 0.001")}")
-    expect refused.exit_code == 2 and refused.stdout == ""
-    expect refused.stderr.contains("--compensation")
-  })
+  option = each("", "--compensation=-1", "--compensation 0.001")
+  expect refusal("inn --limit 5% {option}").contains("--compensation")
 }
 
 test "1.500, which many people write for 1500, isn't taken for 1.50" with scenarios {
-  with_tool(() => {
-    refused = run_command("inn --limit 5% --compensation 1.500")
-    expect refused.exit_code == 2 and refused.stdout == ""
-    expect refused.stderr.contains("--compensation")
-  })
+  expect refusal("inn --limit 5% --compensation 1.500").contains("--compensation")
 }
 
 data AnyAmount { whole: u32, cents: Int where 0 <= it <= 99, places: Int where 0 <= it <= 6 }
@@ -90,53 +99,39 @@ test "an amount is priced as it's written, or refused if it has over two places"
   AnyAmount { whole, cents, places } = drawn
   decimals = cents.zero_pad(2).pad_end(6, '0')[..places]
   amount = if places == 0 { "{whole}" } else { "{whole}.{decimals}" }
-  with_tool(() => {
-    // One room is sure to be refused, so what's owed is the amount itself.
-    run = run_command("--limit 5% --compensation {amount}", input: "grade a 0\nbooking 1 a 100%")
-    if places <= 2 {
-      expect run.stdout.lines()[2] == "Expected compensation: {whole}.{decimals.pad_end(2, '0')}"
-    } else {
-      expect run.exit_code == 2 and run.stdout == ""
-    }
-  })
+
+  // One room is sure to be refused, so what's owed is the amount itself.
+  (options, night) = ("--limit 5% --compensation {amount}", "grade a 0\nbooking 1 a 100%")
+  if places <= 2 {
+    expect first_lines(options, night)[2]
+      == "Expected compensation: {whole}.{decimals.pad_end(2, '0')}"
+  } else {
+    expect refusal(options, night).contains("--compensation")
+  }
 }
 
 test "extra bookings are taken to be certain unless the desk says otherwise" with scenarios {
-  with_tool(() => {
-    stdout = run_command("--compensation 1 --limit 99%", input: "grade a 7").stdout
-    expect stdout.contains("  7\n\n") and stdout.contains("a chance of 100%.")
-  })
+  stdout = run("--compensation 1 --limit 99%", "grade a 7").stdout
+  expect stdout.contains("  7\n\n") and stdout.contains("a chance of 100%.")
 }
 
 test "terms that would allow endless bookings are refused" with scenarios {
-  with_tool(() => {
-    no_limit = run_command("inn --compensation 1 --limit 100%")
-    expect no_limit.exit_code == 2 and no_limit.stderr.contains("must be below 100%")
-    no_chance = run_command("inn --compensation 1 --limit 5% --new-chance 0%")
-    expect no_chance.exit_code == 2 and no_chance.stderr.contains("must be above 0%")
-  })
+  expect refusal("inn --compensation 1 --limit 100%").contains("must be below 100%")
+  expect refusal("inn --compensation 1 --limit 5% --new-chance 0%").contains("must be above 0%")
 }
 
 test "a large count is printed like the others" with scenarios {
-  with_tool(() => {
-    stdout = run_command(terms, input: "grade a 0\nbooking 1000 a 50%").stdout
-    expect stdout.contains("arrives: 1000 rooms demanded, 0 filled, 1000 refused\n")
-  })
+  stdout = run(terms, "grade a 0\nbooking 1000 a 50%").stdout
+  expect stdout.contains("arrives: 1000 rooms demanded, 0 filled, 1000 refused\n")
 }
 
 test "--exact prints every digit" with scenarios {
-  with_tool(() => {
-    stdout = run_command("{terms} --exact", input: "grade a 9\nbooking 1 a 50% x10").stdout
-    expect stdout.lines()[..3] == [
-      "Chance of turning anyone away: 0.09765625%, within the limit of 40%",
-      "Expected rooms refused: 0.0009765625",
-      "Expected compensation: 0.14697265625",
-    ]
-  })
-}
-
-fn first_lines(options: Str, night: Str) -> List<Text> {
-  run_command(options, input: night).stdout.lines()[..3].map(line => "{line}")
+  stdout = run("{terms} --exact", "grade a 9\nbooking 1 a 50% x10").stdout
+  expect stdout.lines()[..3] == [
+    "Chance of turning anyone away: 0.09765625%, within the limit of 40%",
+    "Expected rooms refused: 0.0009765625",
+    "Expected compensation: 0.14697265625",
+  ]
 }
 
 test "a risk that equals the limit is within it, and one that's just above is OVER" with scenarios {
@@ -149,10 +144,8 @@ test "a risk that equals the limit is within it, and one that's just above is OV
     ("grade a 9\nbooking 10 a 25%\nbooking 1 a 0.0001% x10", "25%", "25.0001% (rounded up), OVER"),
     ("grade a 1\nbooking 1 a 49.9999%\nbooking 1 a 50.0001%", "25%", "25% (rounded up), within"),
   )
-  with_tool(() => {
-    expect first_lines("--compensation 1 --limit {limit}", night)[0]
-      == "Chance of turning anyone away: {ending} the limit of {limit}"
-  })
+  expect first_lines("--compensation 1 --limit {limit}", night)[0]
+    == "Chance of turning anyone away: {ending} the limit of {limit}"
 }
 
 test "an average that falls on a half goes up, and one that's just below goes down" with scenarios {
@@ -164,10 +157,8 @@ test "an average that falls on a half goes up, and one that's just below goes do
     ("0.0049%", "1000000", "0.0000", "49.00"),  // The rooms aren't rounded before they're priced.
     ("100%", "92233720368547758.07", "1.0000", "92233720368547758.07"),
   )
-  with_tool(() => {
-    expect first_lines("--compensation {amount} --limit 5%", "grade a 0\nbooking 1 a {chance}")[1..]
-      == ["Expected rooms refused: {rooms}", "Expected compensation: {owed}"]
-  })
+  expect first_lines("--compensation {amount} --limit 5%", "grade a 0\nbooking 1 a {chance}")[1..]
+    == ["Expected rooms refused: {rooms}", "Expected compensation: {owed}"]
 }
 
 // A limit that's drawn freely would hardly ever meet the risk.
@@ -198,10 +189,7 @@ fn check_report(hotel: Hotel, drawn: AnyTerms) {
     has_total: drawn.has_total,
   }
 
-  stdout = expected_report(hotel, chosen)
-  with_tool(() => {
-    expect run_command(chosen.options(), input: hotel.file()) == CommandResult { stdout }
-  })
+  expect_report(chosen.options(), hotel.file(), expected_report(hotel, chosen))
 }
 
 test "a small hotel's report is the slow model's" (hotel: SmallHotel, drawn: AnyTerms)
@@ -216,12 +204,6 @@ test "any hotel's report is the slow model's" (hotel: AnyHotel, drawn: AnyTerms)
 }
 
 // These are about nights that list scenarios.
-
-fn expect_report(options: Str, night: Str, stdout: Str) {
-  with_tool(() => {
-    expect run_command(options, input: night) == CommandResult { stdout }
-  })
-}
 
 test "a night on which all come or none does is as risky as the chance that all come"
     with scenarios {
@@ -393,18 +375,13 @@ test "a mistake in the scenarios gets a message and no report" with scenarios {
     ),
   )
   night = "scenario calm {listed}\ngrade standard 10\nbooking 1 standard 90% x11 {own}\n"
-  with_tool(() => {
-    expect run_command("--limit 5% --compensation 180", input: night)
-      == CommandResult { exit_code: 1, stderr: "overbook: {message}\n" }
-  })
+  expect_mistake("--limit 5% --compensation 180", night, message)
 }
 
 test "the help shows how to write a scenario and an `if`" with scenarios {
-  with_tool(() => {
-    help = run_command("--help").stdout
-    expect help.contains("scenario NAME CHANCE [new-chance CHANCE] [compensation AMOUNT]\n")
-    expect help.contains("booking SIZE GRADE CHANCE [xTIMES] [if SCENARIO CHANCE]...\n")
-  })
+  help = run("--help").stdout
+  expect help.contains("scenario NAME CHANCE [new-chance CHANCE] [compensation AMOUNT]\n")
+  expect help.contains("booking SIZE GRADE CHANCE [xTIMES] [if SCENARIO CHANCE]...\n")
 }
 
 test "a small hotel's report with scenarios is the slow model's" (
@@ -453,11 +430,8 @@ test "--total adds the whole hotel's row under the best grade's" with scenarios 
     The Total's extra bookings are sure to fit only if they all go in the lowest grade.
 
     """
-  with_tool(() => {
-    write_file("friday.txt", night)
-    expect run_command("friday.txt --limit 5% --compensation 180 --new-chance 90% --total")
-      == CommandResult { stdout }
-  })
+  options = "friday.txt --limit 5% --compensation 180 --new-chance 90% --total"
+  expect run(options, files: [("friday.txt", night)]) == CommandResult { stdout }
 }
 
 test "the report says where the Total fits, since a mix that keeps to every number can go over"
@@ -490,11 +464,9 @@ test "the report says where the Total fits, since a mix that keeps to every numb
     """
   options = "--limit 5% --compensation 180 --new-chance 90% --total"
   mix = "booking 1 standard 90% x12\nbooking 1 deluxe 90% x2\nbooking 1 suite 90% x3"
-  with_tool(() => {
-    expect run_command(options, input: night) == CommandResult { stdout }
-    expect first_lines(options, night + mix)[0].contains(", OVER ")
-    expect first_lines(options, night + "booking 1 standard 90% x17")[0].contains(", within ")
-  })
+  expect_report(options, night, stdout)
+  expect first_lines(options, night + mix)[0].contains(", OVER ")
+  expect first_lines(options, night + "booking 1 standard 90% x17")[0].contains(", within ")
 }
 
 test "a night that's over the limit has its Total, with no extra bookings" with scenarios {
@@ -610,17 +582,14 @@ test "a total may pass 100,000, and widens its column" with scenarios {
 }
 
 test "a spare suite that every grade could sell counts once in the Total" with scenarios {
-  with_tool(() => {
-    night = "grade a 0\ngrade b 0\ngrade suite 1"
-    expect run_command("--limit 5% --compensation 1 --total", input: night).stdout.lines()[5..10]
-      == [
-        "Grade  Rooms  Rooms booked  Extra bookings",
-        "a          0             0               1",
-        "b          0             0               1",
-        "suite      1             0               1",
-        "Total      1             0               1",
-      ]
-  })
+  night = "grade a 0\ngrade b 0\ngrade suite 1"
+  expect run("--limit 5% --compensation 1 --total", night).stdout.lines()[5..10] == [
+    "Grade  Rooms  Rooms booked  Extra bookings",
+    "a          0             0               1",
+    "b          0             0               1",
+    "suite      1             0               1",
+    "Total      1             0               1",
+  ]
 }
 
 test "a mistake gets no report with --total either" with scenarios {
@@ -631,19 +600,13 @@ test "a mistake gets no report with --total either" with scenarios {
     ),
     ("", "there are no rooms: begin with a line such as `grade standard 40`"),
   )
-  with_tool(() => {
-    expect run_command("--limit 5% --compensation 180 --total", input: night)
-      == CommandResult { exit_code: 1, stderr: "overbook: {message}\n" }
-  })
+  expect_mistake("--limit 5% --compensation 180 --total", night, message)
 }
 
 test "--total is in the help, and takes no value" with scenarios {
-  with_tool(() => {
-    expect run_command("--help").stdout.contains("\n  --total  ")
-    expect run_command("--total inn {terms}").stdout.contains("\nTotal  ")
-    refused = run_command("inn {terms} --total=5")
-    expect refused.exit_code == 2 and refused.stdout == ""
-  })
+  expect run("--help").stdout.contains("\n  --total  ")
+  expect run("--total inn {terms}").stdout.contains("\nTotal  ")
+  expect refusal("inn {terms} --total=5").contains("--total")
 }
 
 // The grades that take extra bookings, in turn.
@@ -666,20 +629,18 @@ test "the hotel can take the Total's extra bookings, and one more is too many in
     has_total: true,
   }
 
-  with_tool(() => {
-    stdout = run_command(chosen.options(), input: hotel.file()).stdout
-    row = stdout.lines().first_where(line => line.starts_with("Total")) else panic("it has a Total")
-    total = row.words().last()?.to_int() else panic("the row ends with a number")
+  stdout = run(chosen.options(), hotel.file()).stdout
+  row = stdout.lines().first_where(line => line.starts_with("Total")) else panic("it has a Total")
+  total = row.words().last()?.to_int() else panic("the row ends with a number")
 
-    var lowest = copy hotel, spread = copy hotel
-    for _ in 0..total { lowest.take_extra(0, chosen.new_chance) }
-    for turn in 0..=total {
-      spread.take_extra(Int(turns[turn % turns.size]) % hotel.rooms.size, chosen.new_chance)
-    }
+  var lowest = copy hotel, spread = copy hotel
+  for _ in 0..total { lowest.take_extra(0, chosen.new_chance) }
+  for turn in 0..=total {
+    spread.take_extra(Int(turns[turn % turns.size]) % hotel.rooms.size, chosen.new_chance)
+  }
 
-    expect total == 0 or first_lines(chosen.options(), lowest.file())[0].contains(", within ")
-    expect first_lines(chosen.options(), spread.file())[0].contains(", OVER ")
-  })
+  expect total == 0 or first_lines(chosen.options(), lowest.file())[0].contains(", within ")
+  expect first_lines(chosen.options(), spread.file())[0].contains(", OVER ")
 }
 
 // These are about how a grade's name is printed.
@@ -819,10 +780,7 @@ test "a night of 3,001 bookings gets a warning, and then its report" with scenar
     """
   stderr = "overbook: the night has 3001 bookings, so this may take minutes\n"
   set_time_limit(120s)
-  with_tool(() => {
-    expect run_command("--limit 5% --compensation 180", input: night)
-      == CommandResult { stdout, stderr }
-  })
+  expect run("--limit 5% --compensation 180", night) == CommandResult { stdout, stderr }
 }
 
 test "a party counts once, whatever its size, its chances or the scenarios" with scenarios {
@@ -841,10 +799,8 @@ test "a party counts once, whatever its size, its chances or the scenarios" with
 
     """
   set_time_limit(120s)
-  with_tool(() => {
-    run = run_command("--limit 5% --compensation 180", input: night + last_line)
-    expect run.exit_code == 0 and run.stderr == stderr
-  })
+  ended = run("--limit 5% --compensation 180", night + last_line)
+  expect ended.exit_code == 0 and ended.stderr == stderr
 }
 
 test "a large night with a mistake gets only the mistake's message" with scenarios {
@@ -853,8 +809,5 @@ test "a large night with a mistake gets only the mistake's message" with scenari
     ("scenario calm 90%", "the scenarios' chances add up to 90%, and not 100%"),
   )
   night = "grade standard 40\nbooking 1 standard 80% x36000\n{last_line}\n"
-  with_tool(() => {
-    expect run_command("--limit 5% --compensation 180", input: night)
-      == CommandResult { exit_code: 1, stderr: "overbook: {message}\n" }
-  })
+  expect_mistake("--limit 5% --compensation 180", night, message)
 }
