@@ -1,0 +1,31 @@
+// Where the night is read from, and what counts as a line.
+import server/scenarios
+import /src/main { expect_report, inn, refusal, run, terms }
+
+test "a night is read from a file or from standard input" with scenarios {
+  stdout = """
+    Chance of turning anyone away: 36%, within the limit of 40%
+    Expected rooms refused: 0.3600
+    Expected compensation: 54.18
+    If everyone arrives: 4 rooms demanded, 3 filled, 1 refused
+
+    Grade     Rooms  Rooms booked  Extra bookings
+    standard      2             3               5
+    suite         1             1               1
+
+    Each extra booking is for one room, and shows up with a chance of 5%.
+    A grade's number holds only if no other grade takes any.
+
+    """
+  expect_report("inn {terms}", "", stdout)
+  expect_report(each(terms, "- {terms}"), inn, stdout)
+}
+
+test "a booking after a comment and a Unicode line separator is counted" with scenarios {
+  stdout = run(terms, "grade a 2 # c\u{2028}booking 5 a 100%").stdout
+  expect stdout.lines()[0] == "Chance of turning anyone away: 100%, OVER the limit of 40%"
+}
+
+test "a file that can't be read gets a message and no report" with scenarios {
+  expect refusal("missing {terms}") == "overbook: \"missing\": no such file or folder\n"
+}
