@@ -1,14 +1,11 @@
+import ./chance { chance_of }
 import ./compensation { Compensation }
 import ./night_file
 import ./odds { odds_across, odds_of }
 import ./slow_model { AnyChance, AnyHotel, AnyWeathers, Hotel, Party, SmallHotel, percent }
 
 fn extras_for(text: Str, limit: Str, new_chance: Str) -> List<Int> {
-  policy = Policy {
-    limit: Chance.read(limit) else panic("that's a chance"),
-    new_chance: Chance.read(new_chance) else panic("that's a chance"),
-  }
-
+  policy = Policy { limit: chance_of(limit), new_chance: chance_of(new_chance) }
   extra_bookings(night_file.parse(text), policy)
 }
 

@@ -21,20 +21,22 @@ test "a file that was saved on Windows reads the same" {
   expect parse("\u{feff}grade a 1\r\nbooking\t1 a 5%\r\n") == parse("grade a 1\nbooking 1 a 5%")
 }
 
+table LineEnd | bytes: Str {
+  lf          | "\n"
+  cr_lf       | "\r\n"
+  cr          | "\r"
+  vertical    | "\u{b}"
+  page        | "\u{c}"
+  file        | "\u{1c}"
+  group       | "\u{1d}"
+  record      | "\u{1e}"
+  next_line   | "\u{85}"
+  line        | "\u{2028}"
+  paragraph   | "\u{2029}"
+}
+
 test "a comment ends at any kind of line end, and each counts as one line" {
-  end = each(
-    "\n",
-    "\r\n",
-    "\r",
-    "\u{b}",
-    "\u{c}",
-    "\u{1c}",
-    "\u{1d}",
-    "\u{1e}",
-    "\u{85}",
-    "\u{2028}",
-    "\u{2029}",
-  )
+  end = each(LineEnd.all).bytes
   expect parse("grade a 1 # note{end}booking 1 a 5%").night.grades[0].bookings.size == 1
   expect parse("grade a 1{end}oops") fails :line(2, :unknown_line)
 }
@@ -182,20 +184,6 @@ fn check_damaged(sample: Str, position: u8, new_byte: u8?) {
 }
 
 // The rest writes a night in many styles, and expects to get back what it wrote.
-
-table LineEnd | bytes: Str {
-  lf          | "\n"
-  cr_lf       | "\r\n"
-  cr          | "\r"
-  vertical    | "\u{b}"
-  page        | "\u{c}"
-  file        | "\u{1c}"
-  group       | "\u{1d}"
-  record      | "\u{1e}"
-  next_line   | "\u{85}"
-  line        | "\u{2028}"
-  paragraph   | "\u{2029}"
-}
 
 // The last grade's accent is one character where it's listed, and two where it's booked.
 table Name | listed: Str | booked: Str {

@@ -1,7 +1,6 @@
 import unicode
+import ./chance { chance_of }
 import ./night_file
-
-fn chance_of(text: Str) -> Chance { Chance.read(text) else panic("that's a chance") }
 
 fn two_parties(chance: Str) -> Night {
   night_file.parse("grade standard 1\nbooking 1 standard {chance} x2").night
