@@ -48,3 +48,16 @@ test "a large night with a mistake gets only the mistake's message" with scenari
   night = "grade standard 40\nbooking 1 standard 80% x36000\n{last_line}\n"
   expect_mistake("--limit 5% --compensation 180", night, message)
 }
+
+test "the first wrong line is named, and every kind of line end is counted" with scenarios {
+  night = "scenario calm 90%\r\nscenario storm 10%\u{2029}grade a 5\n\n"
+    + "booking 1 a 90% x6 if storm 60% if STORM 50%\noops\n"
+  message = "line 5: this booking already has a chance for STORM"
+  expect_mistake("--limit 5% --compensation 180", night, message)
+}
+
+test "a wrong sum of the scenarios' chances is given even if there's no grade" with scenarios {
+  night = "scenario calm 90%\nscenario storm 20%\n"
+  message = "the scenarios' chances add up to 110%, and not 100%"
+  expect_mistake("--limit 5% --compensation 180", night, message)
+}

@@ -117,3 +117,38 @@ test "a Hebrew name's own mark is replaced, and the two around it stay" with sce
     """
   expect_report("--limit 25% --compensation 100", night, stdout)
 }
+
+test "wide, accented and control characters in names keep the columns in line" with scenarios {
+  night = """
+    scenario calm 80%
+    scenario wet\u{1b}[8m 20% new-chance 40%
+    grade 標準客室 4
+    grade cafe\u{301} 2
+    grade a\u{7}b 1
+    booking 1 標準客室 90% x4 if wet\u{1b}[8m 50%
+    booking 2 CAF\u{c9} 75%
+
+    """
+  stdout = """
+    Chance of turning anyone away: 0%, within the limit of 5%
+    Expected rooms refused: 0.0000
+    Expected compensation: 0.00
+    If everyone arrives: 6 rooms demanded, 6 filled, 0 refused
+
+    If calm (80%): risk 0%, rooms refused 0.0000, compensation 0.00
+    If wet\u{fffd}[8m (20%): risk 0%, rooms refused 0.0000, compensation 0.00
+
+    Grade     Rooms  Rooms booked  Extra bookings
+    標準客室      4             4               1
+    cafe\u{301}          2             2               1
+    a\u{fffd}b           1             0               1
+    Total         7             6               1
+
+    Each extra booking is for one room, and shows up with a chance of 90%.
+    If wet\u{fffd}[8m, that chance is 40%.
+    A grade's number holds only if no other grade takes any.
+    The Total's extra bookings are sure to fit only if they all go in the lowest grade.
+
+    """
+  expect_report("--limit 5% --compensation 180 --new-chance 90% --total", night, stdout)
+}

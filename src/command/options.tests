@@ -1,6 +1,6 @@
 // The help, and which options are accepted.
 import server/scenarios
-import /src/main { first_lines, refusal, run, terms }
+import /src/main { expect_report, first_lines, refusal, run, terms }
 
 test "the help shows how to write a scenario and an `if`" with scenarios {
   help = run("--help").stdout
@@ -52,4 +52,22 @@ test "extra bookings are taken to be certain unless the desk says otherwise" wit
 test "terms that would allow endless bookings are refused" with scenarios {
   expect refusal("inn --compensation 1 --limit 100%").contains("must be below 100%")
   expect refusal("inn --compensation 1 --limit 5% --new-chance 0%").contains("must be above 0%")
+}
+
+test "the last of a repeated option counts, and a number may have an exponent" with scenarios {
+  night = "grade a 0\nbooking 1 a 1.25e1%\n"
+  stdout = """
+    Chance of turning anyone away: 12.5%, within the limit of 12.5%
+    Expected rooms refused: 0.1250
+    Expected compensation: 125.00
+    If everyone arrives: 1 room demanded, 0 filled, 1 refused
+
+    Grade  Rooms  Rooms booked  Extra bookings
+    a          0             1               0
+
+    Each extra booking is for one room, and shows up with a chance of 100%.
+    A grade's number holds only if no other grade takes any.
+
+    """
+  expect_report("--limit 1% --compensation 1e3 --limit 12.500000%", night, stdout)
 }

@@ -152,3 +152,40 @@ test "a what-if changes no figure, and the whole night is rounded only once" wit
     """
   expect_report("--limit 0.005% --compensation 100", night, stdout)
 }
+
+test "a what-if may be listed first, and its new chance and compensation change only its lines"
+    with scenarios {
+  night = """
+    scenario strike 0% new-chance 1% compensation 500
+    scenario usual 75%
+    scenario fair 25% new-chance 30% compensation 250.25
+    grade twin 1
+    grade suite 1
+    booking 2 twin 90% if strike 100%
+    booking 1 suite 10% if strike 100% if fair 37.5%
+
+    """
+  stdout = """
+    Chance of turning anyone away: 15.1875%, within the limit of 60%
+    Expected rooms refused: 0.151875
+    Expected compensation: 27.86484375
+    If everyone arrives: 3 rooms demanded, 2 filled, 1 refused
+
+    If strike (0%): risk 100%, rooms refused 1, compensation 500
+    If usual (75%): risk 9%, rooms refused 0.09, compensation 9
+    If fair (25%): risk 33.75%, rooms refused 0.3375, compensation 84.459375
+
+    Grade  Rooms  Rooms booked  Extra bookings
+    twin       1             2               3
+    suite      1             1               3
+    Total      2             3               3
+
+    Each extra booking is for one room, and shows up with a chance of 20%.
+    If strike, that chance is 1%.
+    If fair, that chance is 30%.
+    A grade's number holds only if no other grade takes any.
+    The Total's extra bookings are sure to fit only if they all go in the lowest grade.
+
+    """
+  expect_report("--limit 60% --compensation 100 --new-chance 20% --exact --total", night, stdout)
+}
