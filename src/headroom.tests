@@ -2,7 +2,7 @@ import ./chance { chance_of }
 import ./compensation { Compensation }
 import ./night_file
 import ./odds { odds_across, odds_of }
-import ./slow_model { AnyChance, AnyHotel, AnyWeathers, Hotel, Party, SmallHotel, percent }
+import ./slow_model { AnyChance, AnyHotel, AnyScenarios, Hotel, Party, SmallHotel, percent }
 
 fn extras_for(text: Str, limit: Str, new_chance: Str) -> List<Int> {
   policy = Policy { limit: chance_of(limit), new_chance: chance_of(new_chance) }
@@ -36,7 +36,7 @@ test "the suggestions match for one to six grades, and any chances" (
 
 test "with scenarios, each suggestion is the last that keeps the whole night within the limit" (
   hotel: SmallHotel,
-  scenarios: AnyWeathers,
+  scenarios: AnyScenarios,
   limit: Sixteenths,
   quarters: NewQuarters,
 ) {

@@ -12,12 +12,13 @@ import ./compensation { Compensation }
 import ./forecast { Forecast, Scenario }
 import ./fraction { Fraction, ratios }
 import ./lines
-import ./listing { ListedBooking, ListedGrade, OwnChance, if_parts, night_in }
+import ./listing { ListedBooking, ListedGrade, ListedIfPart, if_parts, night_in }
 import ./night { Booking, Count, Night, Rooms, max_count }
 import ./night_format {
-  IfPart, are_read_from, are_understood, chances_add_up, heading_in, headings, if_at, ifs_in,
+  IfPart, are_read_from, are_understood, chances_add_up, grade_line_in, grade_lines, if_at, ifs_in,
   is_read_from, is_understood, key_of, lists_grade, lists_scenario, name_no_scenario_twice,
-  outlook_in, outlook_of, outlooks, parties_in, parties_of, parties_on, total_chance, words_on,
+  scenario_line_in, scenario_line_of, scenario_lines, booking_line_in, booking_lines,
+  booking_lines_on, total_chance, words_on,
 }
 import ./ratio { Ratio, equals_compare_alike, ratio_of }
 
@@ -85,7 +86,7 @@ pub fn parse(input: [u8]) -> Forecast {
   claim succeeds
     == (are_understood(lines_of(input))
       and chances_add_up(lines_of(input))
-      and headings(lines_of(input)).size > 0)
+      and grade_lines(lines_of(input)).size > 0)
   claim if succeeds { is_read_from(result, lines_of(input)) }
 
   // A refusal names the first line that's wrong.
@@ -134,7 +135,7 @@ fn check_total(scenarios: Scenarios, read: ProofOnly<List<[u8]>>) {
   if scenarios.is_empty() { return }
   chances = scenarios.values().map(scenario => Fraction.from_chance(scenario.chance))
   total = fraction.sum(chances)
-  prove ratios(chances) == outlooks(read).map(outlook => ratio_of(outlook.chance))
+  prove ratios(chances) == scenario_lines(read).map(scenario => ratio_of(scenario.chance))
   proof equals_compare_alike(total.ratio(), total_chance(read), Ratio { part: 1, whole: 1 })
   if total.numerator.compare(total.denominator) != 0 { fail Invalid.wrong_total(total) }
 }
@@ -200,8 +201,8 @@ fn add_scenario(edit scenarios: Scenarios, take scenario: Scenario) {
 }
 
 fn scenario(words: [Str]) -> Scenario {
-  claim succeeds == (outlook_in(words) is not none)
-  claim if succeeds { outlook_in(words) == outlook_of(result) }
+  claim succeeds == (scenario_line_in(words) is not none)
+  claim if succeeds { scenario_line_in(words) == scenario_line_of(result) }
 
   ["scenario", name, chance, ..] = words else fail Mistake.scenario_shape
   plain = Scenario { name, chance: read_chance(chance), night: Night { grades: [] } }
@@ -220,8 +221,8 @@ fn scenario(words: [Str]) -> Scenario {
 }
 
 fn booking(words: [Str], scenarios: Scenarios) -> ListedBooking {
-  claim succeeds == (parties_in(words) is some(parties) and ifs_fit(parties.ifs, scenarios))
-  claim if succeeds { parties_in(words) == result.parties() }
+  claim succeeds == (booking_line_in(words) is some(line) and ifs_fit(line.ifs, scenarios))
+  claim if succeeds { booking_line_in(words) == result.line() }
 
   ["booking", size, _, chance, ..] = words else fail Mistake.booking_shape
   has_repeat = words.size > 4 and words[4] != "if"
@@ -237,37 +238,37 @@ fn booking(words: [Str], scenarios: Scenarios) -> ListedBooking {
   }
 }
 
-fn read_ifs(words: [Str], scenarios: Scenarios) -> List<OwnChance> {
+fn read_ifs(words: [Str], scenarios: Scenarios) -> List<ListedIfPart> {
   proved require words.size % 3 == 0
   claim succeeds == (ifs_in(words) is some(parts) and ifs_fit(parts, scenarios))
   claim if succeeds { ifs_in(words) == if_parts(result) }
 
-  var ifs = List<OwnChance>()
+  var ifs = List<ListedIfPart>()
   for index in 0..words.size / 3 {
     invariant ifs.size == index and ifs_fit(if_parts(ifs), scenarios)
-    invariant every done, own in ifs { if_at(words, 3 * done) == own.if_part() }
+    invariant every done, part in ifs { if_at(words, 3 * done) == part.if_part() }
 
     proof ifs_by_index(words)
-    own = read_if(words, 3 * index, scenarios)
-    if ifs.any(earlier => earlier.scenario_key == own.scenario_key) {
+    part = read_if(words, 3 * index, scenarios)
+    if ifs.any(earlier => earlier.scenario_key == part.scenario_key) {
       fail Mistake.repeated_if(words[3 * index + 1])
     }
 
-    ifs.push(own)
+    ifs.push(part)
   }
 
   proof ifs_by_index(words)
   ifs
 }
 
-fn read_if(words: [Str], at: Size, scenarios: Scenarios) -> OwnChance {
+fn read_if(words: [Str], at: Size, scenarios: Scenarios) -> ListedIfPart {
   claim succeeds == (if_at(words, at) is some(part) and has_scenario(scenarios, part.scenario_key))
   claim if succeeds { if_at(words, at) == result.if_part() }
 
   ["if", name, chance, ..] = words[at..] else fail Mistake.booking_shape
   scenario_key = unicode.name_key(name)
   if not scenarios.has(scenario_key) { fail Mistake.unknown_scenario(name) }
-  OwnChance { scenario_key, chance: read_chance(chance) }
+  ListedIfPart { scenario_key, chance: read_chance(chance) }
 }
 
 fn repeat(word: Str) -> Count {

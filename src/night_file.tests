@@ -223,10 +223,10 @@ fn Entry.line(self) -> Text {
 
 // `:accented` is only listed once some of the bookings have been.
 fn written(entries: [Entry], style: Style) -> List<Text> {
-  heading = Name.all.map(name => style.line(["grade", name.listed, "{Int(name)}"]))
+  grades = Name.all.map(name => style.line(["grade", name.listed, "{Int(name)}"]))
   first_use = entries.find_where(entry => entry.name is :accented) else entries.size
   bookings = entries.map(entry => entry.line())
-  heading[..2] + bookings[..first_use] + heading[2..] + bookings[first_use..]
+  grades[..2] + bookings[..first_use] + grades[2..] + bookings[first_use..]
 }
 
 test "every booking is read, however its line is written" (entries: List<Entry>, style: Style) {

@@ -6,16 +6,22 @@ import ./forecast { Forecast, Scenario }
 import ./night { Booking, Grade }
 import ./ratio { Ratio, ratio_of, sum_of }
 
-// A `grade` line, or the same parts of a Grade.
-pub spec data Heading { name: List<u8>, rooms: Int }
+// A `grade` line. It mirrors a ListedGrade's name and rooms.
+pub spec data GradeLine { name: List<u8>, rooms: Int }
 
-// A `scenario` line, or the same parts of a Scenario.
-pub spec data Outlook { name: List<u8>, chance: Chance, new_chance: Chance?, amount: Compensation? }
+// A `scenario` line. It mirrors a Scenario without its night.
+pub spec data ScenarioLine {
+  name: List<u8>,
+  chance: Chance,
+  new_chance: Chance?,
+  amount: Compensation?,
+}
 
+// An `if` part of a `booking` line. It mirrors a ListedIfPart.
 pub spec data IfPart { scenario_key: List<u8>, chance: Chance }
 
-// A `booking` line, apart from its grade.
-pub spec data Parties { booking: Booking, times: Int, ifs: List<IfPart> }
+// A `booking` line, apart from its grade. It mirrors a ListedBooking.
+pub spec data BookingLine { booking: Booking, times: Int, ifs: List<IfPart> }
 
 pub spec fn words_on(line: [u8]) -> [[u8]] { line.cut('#').0.word_list() }
 
@@ -60,9 +66,9 @@ pub spec fn times_in(word: [u8]) -> Int? {
   if word.starts_with("x") { number_in(word[1..], 1) } else { none }
 }
 
-pub spec fn heading_in(words: [[u8]]) -> Heading? {
+pub spec fn grade_line_in(words: [[u8]]) -> GradeLine? {
   if words.size != 3 or words[0] != "grade" { return none }
-  Heading { name: words[1], rooms: try number_in(words[2], 0) }
+  GradeLine { name: words[1], rooms: try number_in(words[2], 0) }
 }
 
 // The word that follows `label`, among a scenario's two optional parts.
@@ -71,7 +77,7 @@ spec fn value_of(label: [u8], parts: [[u8]]) -> [u8]? {
   if parts.size >= 4 and parts[2] == label { parts[3] } else { none }
 }
 
-pub spec fn outlook_in(words: [[u8]]) -> Outlook? {
+pub spec fn scenario_line_in(words: [[u8]]) -> ScenarioLine? {
   if words.size < 3 or words[0] != "scenario" { return none }
   new_chance = value_of("new-chance", words[3..])
   amount = value_of("compensation", words[3..])
@@ -81,7 +87,7 @@ pub spec fn outlook_in(words: [[u8]]) -> Outlook? {
   if words.size != used { return none }
   if new_chance is some(word) and new_chance_in(word) is none { return none }
   if amount is some(word) and amount_in(word) is none { return none }
-  Outlook {
+  ScenarioLine {
     name: words[1],
     chance: try chance_in(words[2]),
     new_chance: if new_chance is some(word) { new_chance_in(word) } else { none },
@@ -102,54 +108,52 @@ pub spec fn ifs_in(words: [[u8]]) -> [IfPart]? {
   parts.map(part => part else IfPart { scenario_key: [], chance: chance.certain })
 }
 
-pub spec fn parties_in(words: [[u8]]) -> Parties? {
+pub spec fn booking_line_in(words: [[u8]]) -> BookingLine? {
   claim result is none or words.size >= 4
 
   if words.size < 4 or words[0] != "booking" { return none }
   has_repeat = words.size > 4 and words[4] != "if"
-  Parties {
+  BookingLine {
     booking: Booking { size: try number_in(words[1], 1), chance: try chance_in(words[3]) },
     times: if has_repeat { try times_in(words[4]) } else { 1 },
     ifs: try ifs_in(if has_repeat { words[5..] } else { words[4..] }),
   }
 }
 
-pub spec fn headings(lines: [[u8]]) -> [Heading] {
-  lines.flat_map(line => if heading_in(words_on(line)) is some(heading) { [heading] } else { [] })
+pub spec fn grade_lines(lines: [[u8]]) -> [GradeLine] {
+  lines.flat_map(line => if grade_line_in(words_on(line)) is some(found) { [found] } else { [] })
 }
 
-pub spec fn outlooks(lines: [[u8]]) -> [Outlook] {
-  lines.flat_map(line => if outlook_in(words_on(line)) is some(outlook) { [outlook] } else { [] })
+pub spec fn scenario_lines(lines: [[u8]]) -> [ScenarioLine] {
+  lines.flat_map(line => if scenario_line_in(words_on(line)) is some(found) { [found] } else { [] })
 }
 
-pub spec fn parties_on(line: [u8], grade_key: [u8]) -> [Parties] {
+pub spec fn booking_lines_on(line: [u8], grade_key: [u8]) -> [BookingLine] {
   words = words_on(line)
-  if parties_in(words) is some(parties) and key_of(words[2]) == grade_key { [parties] } else { [] }
+  if booking_line_in(words) is some(found) and key_of(words[2]) == grade_key { [found] } else { [] }
 }
 
-pub spec fn parties_of(lines: [[u8]], grade_key: [u8]) -> [Parties] {
-  lines.flat_map(line => parties_on(line, grade_key))
+pub spec fn booking_lines(lines: [[u8]], grade_key: [u8]) -> [BookingLine] {
+  lines.flat_map(line => booking_lines_on(line, grade_key))
 }
 
 // A booking has its `if` chance in that scenario, and its first chance in every other, or in none.
-pub spec fn booking_in(parties: Parties, scenario_key: [u8]?) -> Booking {
-  key = scenario_key else return parties.booking
-  at = parties.ifs.find_where(part => part.scenario_key == key) else return parties.booking
-  Booking { size: parties.booking.size, chance: parties.ifs[at].chance }
+pub spec fn booking_in(line: BookingLine, scenario_key: [u8]?) -> Booking {
+  key = scenario_key else return line.booking
+  at = line.ifs.find_where(part => part.scenario_key == key) else return line.booking
+  Booking { size: line.booking.size, chance: line.ifs[at].chance }
 }
 
-pub spec fn bookings_in(all_parties: [Parties], scenario_key: [u8]?) -> [Booking] {
-  all_parties.flat_map(
-    parties => range_list(0, parties.times).map(_ => booking_in(parties, scenario_key))
-  )
+pub spec fn bookings_in(lines: [BookingLine], scenario_key: [u8]?) -> [Booking] {
+  lines.flat_map(line => range_list(0, line.times).map(_ => booking_in(line, scenario_key)))
 }
 
 pub spec fn lists_grade(lines: [[u8]], key: [u8]) -> Bool {
-  any heading in headings(lines) { key_of(heading.name) == key }
+  any grade in grade_lines(lines) { key_of(grade.name) == key }
 }
 
 pub spec fn lists_scenario(lines: [[u8]], key: [u8]) -> Bool {
-  any outlook in outlooks(lines) { key_of(outlook.name) == key }
+  any scenario in scenario_lines(lines) { key_of(scenario.name) == key }
 }
 
 pub spec fn name_no_scenario_twice(ifs: [IfPart]) -> Bool {
@@ -163,24 +167,27 @@ pub spec fn name_no_scenario_twice(ifs: [IfPart]) -> Bool {
 pub spec fn is_understood(line: [u8], above: [[u8]]) -> Bool {
   words = words_on(line)
   if line.cut('#').0.utf8() is none { return false }
-  if heading_in(words) is some(heading) { return not lists_grade(above, key_of(heading.name)) }
-  if outlook_in(words) is some(outlook) { return not lists_scenario(above, key_of(outlook.name)) }
-  if parties_in(words) is some(parties) {
+  if grade_line_in(words) is some(grade) { return not lists_grade(above, key_of(grade.name)) }
+  if scenario_line_in(words) is some(scenario) {
+    return not lists_scenario(above, key_of(scenario.name))
+  }
+
+  if booking_line_in(words) is some(booking) {
     return lists_grade(above, key_of(words[2]))
-      and name_no_scenario_twice(parties.ifs)
-      and every part in parties.ifs { lists_scenario(above, part.scenario_key) }
+      and name_no_scenario_twice(booking.ifs)
+      and every part in booking.ifs { lists_scenario(above, part.scenario_key) }
   }
 
   words.size == 0
 }
 
-// Every `if` on a line that's understood sets its parties' chance in a scenario that's listed.
+// Every `if` on a line that's understood sets its booking's chance in a scenario that's listed.
 pub proof fn no_if_is_ignored(line: [u8], above: [[u8]]) {
   require is_understood(line, above)
-  claim if parties_in(words_on(line)) is some(parties) {
-    every part in parties.ifs {
+  claim if booking_line_in(words_on(line)) is some(booking) {
+    every part in booking.ifs {
       lists_scenario(above, part.scenario_key)
-        and booking_in(parties, part.scenario_key).chance == part.chance
+        and booking_in(booking, part.scenario_key).chance == part.chance
     }
   }
 }
@@ -191,24 +198,24 @@ pub spec fn are_understood(lines: [[u8]]) -> Bool {
 
 // The grades are those that the lines list, in order, and each has all the bookings that name it.
 pub spec fn are_read_from(grades: [Grade], lines: [[u8]], scenario_key: [u8]?) -> Bool {
-  grades.size == headings(lines).size and every at, grade in grades {
-    grade.name == headings(lines)[at].name
-      and grade.rooms == headings(lines)[at].rooms
-      and grade.bookings == bookings_in(parties_of(lines, key_of(grade.name)), scenario_key)
+  grades.size == grade_lines(lines).size and every at, grade in grades {
+    grade.name == grade_lines(lines)[at].name
+      and grade.rooms == grade_lines(lines)[at].rooms
+      and grade.bookings == bookings_in(booking_lines(lines, key_of(grade.name)), scenario_key)
   }
 }
 
 pub spec fn total_chance(lines: [[u8]]) -> Ratio {
-  sum_of(outlooks(lines).map(outlook => ratio_of(outlook.chance)))
+  sum_of(scenario_lines(lines).map(scenario => ratio_of(scenario.chance)))
 }
 
 // There are no scenarios, or else their chances add up to exactly 100%.
 pub spec fn chances_add_up(lines: [[u8]]) -> Bool {
-  outlooks(lines).size == 0 or total_chance(lines).part == total_chance(lines).whole
+  scenario_lines(lines).size == 0 or total_chance(lines).part == total_chance(lines).whole
 }
 
-pub spec fn outlook_of(scenario: Scenario) -> Outlook {
-  Outlook {
+pub spec fn scenario_line_of(scenario: Scenario) -> ScenarioLine {
+  ScenarioLine {
     name: scenario.name,
     chance: scenario.chance,
     new_chance: scenario.new_chance,
@@ -220,7 +227,7 @@ pub spec fn outlook_of(scenario: Scenario) -> Outlook {
 // chances.
 pub spec fn is_read_from(forecast: Forecast, lines: [[u8]]) -> Bool {
   are_read_from(forecast.night.grades, lines, none)
-    and forecast.scenarios.map(scenario => outlook_of(scenario)) == outlooks(lines)
+    and forecast.scenarios.map(scenario => scenario_line_of(scenario)) == scenario_lines(lines)
     and every scenario in forecast.scenarios {
       are_read_from(scenario.night.grades, lines, key_of(scenario.name))
     }

@@ -6,13 +6,13 @@ import big { Integer }
 pub const million = 1_000_000
 
 pub data Party { size: Int, grade: Int, chance: Int }
-pub data Hotel { rooms: List<Int>, parties: List<Party>, scenarios: List<Weather> = [] }
+pub data Hotel { rooms: List<Int>, parties: List<Party>, scenarios: List<Scenario> = [] }
 
-// A scenario. `ifs` has each party's own chance in it, if the party has one.
-pub data Weather { chance: Int, new_chance: Int?, cents: Int?, ifs: List<Int?> }
+// `ifs` has each party's own chance in this scenario, if the party has one.
+pub data Scenario { chance: Int, new_chance: Int?, cents: Int?, ifs: List<Int?> }
 
 // The plain night that there is if this scenario happens.
-pub fn Hotel.given(self, scenario: Weather) -> Hotel {
+pub fn Hotel.given(self, scenario: Scenario) -> Hotel {
   var parties = copy @parties
   for index, chance in scenario.ifs { parties[index].chance = chance else parties[index].chance }
   Hotel { rooms: @rooms, parties }
@@ -24,9 +24,10 @@ pub fn Hotel.take_extra(edit self, grade: Int, chance: Int) {
   for edit scenario in @scenarios { scenario.ifs.push(scenario.new_chance) }
 }
 
-fn Hotel.weathers(self) -> List<Weather> {
+// A night without scenarios can go only one way.
+fn Hotel.possibilities(self) -> List<Scenario> {
   if not @scenarios.is_empty() { return @scenarios }
-  [Weather { chance: million, new_chance: none, cents: none, ifs: [] }]
+  [Scenario { chance: million, new_chance: none, cents: none, ifs: [] }]
 }
 
 // A small hotel's rooms are often just enough, and its risk often equals a limit in sixteenths.
@@ -90,31 +91,31 @@ fn RoundOrAny.millionths(self) -> Int {
   }
 }
 
-pub data AnyWeather {
+pub data AnyScenario {
   share: RoundOrAny,
   new_chance: AnyChance?,
   cents: u32?,
   ifs: [RoundOrAny?; 7],
 }
 
-pub type AnyWeathers = List<AnyWeather> where 1 <= it.size <= 4
+pub type AnyScenarios = List<AnyScenario> where 1 <= it.size <= 4
 
 // Each scenario takes its share of the chance that's left, and the last takes it all.
-pub fn Hotel.with_scenarios(self, drawn: AnyWeathers) -> Hotel {
-  var scenarios = List<Weather>(), left = million
-  for index, weather in drawn {
+pub fn Hotel.with_scenarios(self, drawn: AnyScenarios) -> Hotel {
+  var scenarios = List<Scenario>(), left = million
+  for index, scenario in drawn {
     chance = if index == drawn.size - 1 {
       left
     } else {
-      left * weather.share.millionths() / million
+      left * scenario.share.millionths() / million
     }
 
     left -= chance
-    scenarios.push(Weather {
+    scenarios.push(Scenario {
       chance,
-      new_chance: weather.new_chance?.as_new_chance(),
-      cents: weather.cents.map(cents => Int(cents)),
-      ifs: weather.ifs[..@parties.size].map(own => own?.millionths()),
+      new_chance: scenario.new_chance?.as_new_chance(),
+      cents: scenario.cents.map(cents => Int(cents)),
+      ifs: scenario.ifs[..@parties.size].map(own => own?.millionths()),
     })
   }
 
@@ -125,7 +126,7 @@ pub fn percent(chance: Int) -> Text { "{chance / 10_000}.{(chance % 10_000).zero
 
 pub fn amount(cents: Int) -> Text { "{cents / 100}.{(cents % 100).zero_pad(2)}" }
 
-fn Weather.line(self, index: Int) -> Text {
+fn Scenario.line(self, index: Int) -> Text {
   var parts = List<Text>()
   if @new_chance is some(chance) { parts.push("new-chance {percent(chance)}") }
   if @cents is some(cents) { parts.push("compensation {amount(cents)}") }
@@ -175,7 +176,7 @@ pub fn rooms_refused(rooms: [Int], demand: [Int]) -> Int {
 data Outcome { demand: List<Int>, ways: Integer }
 
 // The outcomes in which this scenario happens.
-fn Hotel.outcomes(self, scenario: Weather) -> List<Outcome> {
+fn Hotel.outcomes(self, scenario: Scenario) -> List<Outcome> {
   parties = @given(scenario).parties
   List.filled_by(1 << parties.size, arrivals => {
     var outcome = Outcome {
@@ -199,7 +200,7 @@ pub fn Hotel.all_ways(self) -> Integer { @total(_ => 1) }
 // Adds up a score of the rooms refused, over all the ways.
 pub fn Hotel.total(self, score: fn(Int) -> Int) -> Integer {
   var total = Integer.from_int(0)
-  for outcome in @weathers().flat_map(scenario => @outcomes(scenario)) {
+  for outcome in @possibilities().flat_map(scenario => @outcomes(scenario)) {
     total = total.add(outcome.ways.mul_int(score(rooms_refused(@rooms, outcome.demand))))
   }
 
@@ -209,7 +210,7 @@ pub fn Hotel.total(self, score: fn(Int) -> Int) -> Integer {
 // Adds up the cents that are owed, over all the ways.
 pub fn Hotel.owed(self, usual_cents: Int) -> Integer {
   var total = Integer.from_int(0)
-  for scenario in @weathers() {
+  for scenario in @possibilities() {
     cents = scenario.cents else usual_cents
     for outcome in @outcomes(scenario) {
       total = total.add(outcome.ways.mul_int(rooms_refused(@rooms, outcome.demand) * cents))
@@ -236,7 +237,7 @@ data Extras { outcomes: List<Outcome>, chance: Int, bad: List<Integer>, shows: L
 
 // Adds one-room bookings to a grade, one by one, until the risk would pass the limit.
 pub fn Hotel.most_extra(self, grade: Int, chance: Int, limit: Int) -> Int {
-  var all_extras = @weathers().map(scenario => {
+  var all_extras = @possibilities().map(scenario => {
     outcomes = @outcomes(scenario)
     bad: List<Integer> = [@bad_ways(outcomes, grade, 0)]
     Extras { outcomes, chance: scenario.new_chance else chance, bad, shows: [Integer.from_int(1)] }

@@ -1,7 +1,7 @@
 // The whole report on a generated hotel, compared with the slow model's.
 import server/scenarios
 import /src/main { expect_report }
-import /src/slow_model { AnyChance, AnyHotel, AnyWeathers, Hotel, SmallHotel, million }
+import /src/slow_model { AnyChance, AnyHotel, AnyScenarios, Hotel, SmallHotel, million }
 import /src/slow_report { Terms, expected_report }
 
 // A limit that's drawn freely would hardly ever meet the risk.
@@ -48,7 +48,7 @@ test "any hotel's report is the slow model's" (hotel: AnyHotel, drawn: AnyTerms)
 
 test "a small hotel's report with scenarios is the slow model's" (
   hotel: SmallHotel,
-  listed: AnyWeathers,
+  listed: AnyScenarios,
   drawn: AnyTerms,
 ) with scenarios {
   set_time_limit(120s)
@@ -57,7 +57,7 @@ test "a small hotel's report with scenarios is the slow model's" (
 
 test "any hotel's report with scenarios is the slow model's" (
   hotel: AnyHotel,
-  listed: AnyWeathers,
+  listed: AnyScenarios,
   drawn: AnyTerms,
 ) with scenarios {
   set_time_limit(300s)

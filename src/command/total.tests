@@ -1,7 +1,7 @@
 // The Total row, and the line that says where its extra bookings fit.
 import server/scenarios { CommandResult }
 import /src/main { expect_report, first_lines, run }
-import /src/slow_model { AnyChance, AnyWeathers, SmallHotel }
+import /src/slow_model { AnyChance, AnyScenarios, SmallHotel }
 import /src/slow_report { Terms }
 
 test "--total adds the whole hotel's row under the best grade's" with scenarios {
@@ -197,7 +197,7 @@ type Turns = List<u8> where it.size > 0
 
 test "the hotel can take the Total's extra bookings, and one more is too many in any grades" (
   small: SmallHotel,
-  listed: AnyWeathers?,
+  listed: AnyScenarios?,
   limit: AnyChance,
   new_chance: AnyChance,
   turns: Turns,

@@ -2,11 +2,11 @@
 part of night_file
 
 spec fn is_state_after(grades: Grades, read: [[u8]]) -> Bool {
-  grades.size == headings(read).size and every at, entry in grades.entry_list() {
+  grades.size == grade_lines(read).size and every at, entry in grades.entry_list() {
     entry.key == key_of(entry.value.name)
-      and entry.value.name == headings(read)[at].name
-      and entry.value.rooms == headings(read)[at].rooms
-      and entry.value.parties() == parties_of(read, entry.key)
+      and entry.value.name == grade_lines(read)[at].name
+      and entry.value.rooms == grade_lines(read)[at].rooms
+      and entry.value.booking_lines() == booking_lines(read, entry.key)
   }
 }
 
@@ -15,7 +15,7 @@ spec fn has_key(grades: Grades, key: [u8]) -> Bool {
 }
 
 spec fn are_scenarios_after(scenarios: Scenarios, read: [[u8]]) -> Bool {
-  scenarios.values().map(scenario => outlook_of(scenario)) == outlooks(read)
+  scenarios.values().map(scenario => scenario_line_of(scenario)) == scenario_lines(read)
     and (every entry in scenarios.entry_list() { entry.key == key_of(entry.value.name) })
 }
 
@@ -31,10 +31,13 @@ spec fn ifs_fit(ifs: [IfPart], scenarios: Scenarios) -> Bool {
 spec fn fits(line: [u8], grades: Grades, scenarios: Scenarios) -> Bool {
   words = words_on(line)
   if line.cut('#').0.utf8() is none { return false }
-  if heading_in(words) is some(heading) { return not has_key(grades, key_of(heading.name)) }
-  if outlook_in(words) is some(outlook) { return not has_scenario(scenarios, key_of(outlook.name)) }
-  if parties_in(words) is some(parties) {
-    return has_key(grades, key_of(words[2])) and ifs_fit(parties.ifs, scenarios)
+  if grade_line_in(words) is some(grade) { return not has_key(grades, key_of(grade.name)) }
+  if scenario_line_in(words) is some(scenario) {
+    return not has_scenario(scenarios, key_of(scenario.name))
+  }
+
+  if booking_line_in(words) is some(booking) {
+    return has_key(grades, key_of(words[2])) and ifs_fit(booking.ifs, scenarios)
   }
 
   words.size == 0
@@ -49,13 +52,14 @@ spec fn takes_in(before: Grades, after: Grades, line: [u8]) -> Bool {
       now[at].key == was[at].key
         and now[at].value.name == was[at].value.name
         and now[at].value.rooms == was[at].value.rooms
-        and now[at].value.parties() == was[at].value.parties() + parties_on(line, was[at].key)
+        and now[at].value.booking_lines()
+          == was[at].value.booking_lines() + booking_lines_on(line, was[at].key)
     })
-    and if heading_in(words_on(line)) is some(heading) {
+    and if grade_line_in(words_on(line)) is some(grade) {
       now.size == was.size + 1
-        and now[was.size].key == key_of(heading.name)
-        and now[was.size].value.name == heading.name
-        and now[was.size].value.rooms == heading.rooms
+        and now[was.size].key == key_of(grade.name)
+        and now[was.size].value.name == grade.name
+        and now[was.size].value.rooms == grade.rooms
         and now[was.size].value.bookings.size == 0
     } else {
       now.size == was.size
@@ -65,11 +69,11 @@ spec fn takes_in(before: Grades, after: Grades, line: [u8]) -> Bool {
 spec fn takes_in_scenario(before: Scenarios, after: Scenarios, line: [u8]) -> Bool {
   was = before.entry_list()
   now = after.entry_list()
-  outlook = outlook_in(words_on(line)) else return now == was
+  scenario = scenario_line_in(words_on(line)) else return now == was
   now.size == was.size + 1
     and now[..was.size] == was
-    and now[was.size].key == key_of(outlook.name)
-    and outlook_of(now[was.size].value) == outlook
+    and now[was.size].key == key_of(scenario.name)
+    and scenario_line_of(now[was.size].value) == scenario
 }
 
 proof fn scenarios_are_listed(scenarios: Scenarios, read: [[u8]]) {
@@ -84,7 +88,7 @@ proof fn keys_are_listed(grades: Grades, read: [[u8]]) {
 
 proof fn no_bookings_before_grade(read: [[u8]], key: [u8]) {
   require are_understood(read), not lists_grade(read, key)
-  claim parties_of(read, key).size == 0
+  claim booking_lines(read, key).size == 0
 }
 
 proof fn one_more_line(before: Grades, after: Grades, read: [[u8]], line: [u8]) {
@@ -92,8 +96,8 @@ proof fn one_more_line(before: Grades, after: Grades, read: [[u8]], line: [u8]) 
   require takes_in(before, after, line)
   claim is_state_after(after, read + [line]) and are_understood(read + [line])
 
-  if heading_in(words_on(line)) is some(heading) {
-    no_bookings_before_grade(read, key_of(heading.name))
+  if grade_line_in(words_on(line)) is some(grade) {
+    no_bookings_before_grade(read, key_of(grade.name))
   }
 }
 
