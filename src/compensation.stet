@@ -12,7 +12,7 @@ pub Compensation is Shown, FromText {
 
   // Even a zero is refused in the third place, since many people write 1500 as 1.500.
   fn read(text: Str) -> Compensation? {
-    claim if result is some(amount) { decimal.read(text, 2) == amount.cents }
+    claim if result is some(compensation) { decimal.read(text, 2) == compensation.cents }
 
     cents = try decimal.read_entered(text, places)
     if cents >= 0 { Compensation { cents } } else { none }

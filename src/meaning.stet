@@ -58,20 +58,27 @@ pub spec fn overall(scenarios: [Scenario], score: Score) -> Ratio {
   sum_of(score_shares(scenarios, score))
 }
 
-// The expected compensation, in whole units of money.
-pub spec fn cost(night: Night, amount: Compensation) -> Ratio {
+// The result is in whole units of money, and not in cents.
+pub spec fn expected_compensation(night: Night, compensation: Compensation) -> Ratio {
   rooms = average(steps_of(night.grades), :rooms_refused)
-  Ratio { part: rooms.part * amount.cents, whole: rooms.whole * 100 }
+  Ratio { part: rooms.part * compensation.cents, whole: rooms.whole * 100 }
 }
 
-pub spec fn cost_shares(scenarios: [Scenario], amount: Compensation) -> [Ratio] {
+pub spec fn expected_compensation_shares(
+  scenarios: [Scenario],
+  compensation: Compensation,
+) -> [Ratio] {
   scenarios.map(
-    scenario => cost(scenario.night, scenario.compensation else amount).weighted(scenario.chance)
+    scenario => expected_compensation(scenario.night, scenario.compensation else compensation)
+      .weighted(scenario.chance)
   )
 }
 
-pub spec fn overall_cost(scenarios: [Scenario], amount: Compensation) -> Ratio {
-  sum_of(cost_shares(scenarios, amount))
+pub spec fn overall_expected_compensation(
+  scenarios: [Scenario],
+  compensation: Compensation,
+) -> Ratio {
+  sum_of(expected_compensation_shares(scenarios, compensation))
 }
 
 // A scenario of 0% changes no figure of the whole night, however bad it is.
@@ -79,28 +86,31 @@ pub proof fn a_what_if_changes_nothing(
   scenarios: [Scenario],
   at: Int,
   score: Score,
-  amount: Compensation,
+  compensation: Compensation,
 ) {
   require 0 <= at < scenarios.size, scenarios[at].chance.yes == 0
   claim overall(scenarios, score).equals(overall(scenarios.without(at), score))
-  claim overall_cost(scenarios, amount).equals(overall_cost(scenarios.without(at), amount))
+  claim overall_expected_compensation(scenarios, compensation)
+    .equals(overall_expected_compensation(scenarios.without(at), compensation))
 
   prove score_shares(scenarios.without(at), score) == score_shares(scenarios, score).without(at)
-  prove cost_shares(scenarios.without(at), amount) == cost_shares(scenarios, amount).without(at)
+  prove expected_compensation_shares(scenarios.without(at), compensation)
+    == expected_compensation_shares(scenarios, compensation).without(at)
 
   zero_adds_nothing(score_shares(scenarios, score), at)
-  zero_adds_nothing(cost_shares(scenarios, amount), at)
+  zero_adds_nothing(expected_compensation_shares(scenarios, compensation), at)
 }
 
 pub proof fn a_plain_night_keeps_its_figures(
   forecast: Forecast,
   score: Score,
-  amount: Compensation,
+  compensation: Compensation,
 ) {
   require forecast.scenarios.size == 0
   claim overall(possibilities_of(forecast), score)
     == average(steps_of(forecast.night.grades), score)
-  claim overall_cost(possibilities_of(forecast), amount) == cost(forecast.night, amount)
+  claim overall_expected_compensation(possibilities_of(forecast), compensation)
+    == expected_compensation(forecast.night, compensation)
 }
 
 // The same total for the steps that remain, from only the number of rooms that are waiting.

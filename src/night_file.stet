@@ -209,12 +209,12 @@ fn scenario(words: [Str]) -> Scenario {
   match words[3..] {
     [] => plain
     ["new-chance", new] => Scenario { ..plain, new_chance: read_new_chance(new) }
-    ["compensation", amount] => Scenario { ..plain, compensation: read_amount(amount) }
+    ["compensation", amount] => Scenario { ..plain, compensation: read_compensation(amount) }
     ["new-chance", new, "compensation", amount]
       | ["compensation", amount, "new-chance", new] => Scenario {
         ..plain,
         new_chance: read_new_chance(new),
-        compensation: read_amount(amount),
+        compensation: read_compensation(amount),
       }
     else => fail Mistake.scenario_shape
   }
@@ -282,7 +282,7 @@ fn read_new_chance(word: Str) -> NewChance {
   NewChance.of(read_chance(word)) else fail Mistake.bad_new_chance
 }
 
-fn read_amount(word: Str) -> Compensation {
+fn read_compensation(word: Str) -> Compensation {
   Compensation.read(word) else fail Mistake.bad_compensation
 }
 

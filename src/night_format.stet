@@ -14,7 +14,7 @@ pub spec data ScenarioLine {
   name: List<u8>,
   chance: Chance,
   new_chance: Chance?,
-  amount: Compensation?,
+  compensation: Compensation?,
 }
 
 // An `if` part of a `booking` line. It mirrors a ListedIfPart.
@@ -48,7 +48,7 @@ pub spec fn new_chance_in(word: [u8]) -> Chance? {
   if chance_in(word) is some(chance) and chance.yes > 0 { chance } else { none }
 }
 
-pub spec fn amount_in(word: [u8]) -> Compensation? {
+pub spec fn compensation_in(word: [u8]) -> Compensation? {
   if word.size <= Size.max_items()
       and word.utf8() is some(text)
       and Compensation.read(text) returns _ {
@@ -80,18 +80,18 @@ spec fn value_of(label: [u8], parts: [[u8]]) -> [u8]? {
 pub spec fn scenario_line_in(words: [[u8]]) -> ScenarioLine? {
   if words.size < 3 or words[0] != "scenario" { return none }
   new_chance = value_of("new-chance", words[3..])
-  amount = value_of("compensation", words[3..])
+  compensation = value_of("compensation", words[3..])
 
   // No word is left over.
-  used = 3 + (if new_chance is none { 0 } else { 2 }) + (if amount is none { 0 } else { 2 })
+  used = 3 + (if new_chance is none { 0 } else { 2 }) + (if compensation is none { 0 } else { 2 })
   if words.size != used { return none }
   if new_chance is some(word) and new_chance_in(word) is none { return none }
-  if amount is some(word) and amount_in(word) is none { return none }
+  if compensation is some(word) and compensation_in(word) is none { return none }
   ScenarioLine {
     name: words[1],
     chance: try chance_in(words[2]),
     new_chance: if new_chance is some(word) { new_chance_in(word) } else { none },
-    amount: if amount is some(word) { amount_in(word) } else { none },
+    compensation: if compensation is some(word) { compensation_in(word) } else { none },
   }
 }
 
@@ -219,7 +219,7 @@ pub spec fn scenario_line_of(scenario: Scenario) -> ScenarioLine {
     name: scenario.name,
     chance: scenario.chance,
     new_chance: scenario.new_chance,
-    amount: scenario.compensation,
+    compensation: scenario.compensation,
   }
 }
 

@@ -4,21 +4,22 @@ import ./compensation { Compensation }
 import ./forecast { Scenario }
 import ./fraction { Fraction, ratios, sum }
 import ./meaning {
-  all_ways, average, cost, cost_shares, only_waiting_matters, overall, overall_cost, score_shares,
+  all_ways, average, expected_compensation, expected_compensation_shares, only_waiting_matters,
+  overall, overall_expected_compensation, score_shares,
 }
 import ./night { Night, Step, steps_of }
 import ./overflow { Overflow, mix, stands_in, values }
 
-pub data Odds { risk: Fraction, rooms_refused: Fraction, compensation: Fraction }
+pub data Odds { risk: Fraction, rooms_refused: Fraction, expected_compensation: Fraction }
 
-pub spec fn Odds.are_for(self, night: Night, amount: Compensation) -> Bool {
+pub spec fn Odds.are_for(self, night: Night, compensation: Compensation) -> Bool {
   @risk.ratio() == average(steps_of(night.grades), :anyone_refused)
     and @rooms_refused.ratio() == average(steps_of(night.grades), :rooms_refused)
-    and @compensation.ratio() == cost(night, amount)
+    and @expected_compensation.ratio() == expected_compensation(night, compensation)
 }
 
-pub fn odds_of(night: Night, amount: Compensation) -> Odds {
-  claim result.are_for(night, amount)
+pub fn odds_of(night: Night, compensation: Compensation) -> Odds {
+  claim result.are_for(night, compensation)
 
   steps = night.steps()
   var overflow = Overflow()
@@ -42,36 +43,42 @@ pub fn odds_of(night: Night, amount: Compensation) -> Odds {
   Odds {
     risk: Fraction { numerator: bad_ways, denominator },
     rooms_refused: average_refused,
-    compensation: average_refused.times(amount.cents, 100),
+    expected_compensation: average_refused.times(compensation.cents, 100),
   }
 }
 
-pub spec fn Odds.are_across(self, scenarios: [Scenario], amount: Compensation) -> Bool {
+pub spec fn Odds.are_across(self, scenarios: [Scenario], compensation: Compensation) -> Bool {
   @risk.ratio().equals(overall(scenarios, :anyone_refused))
     and @rooms_refused.ratio().equals(overall(scenarios, :rooms_refused))
-    and @compensation.ratio().equals(overall_cost(scenarios, amount))
+    and @expected_compensation.ratio()
+      .equals(overall_expected_compensation(scenarios, compensation))
 }
 
 pub data AllOdds { whole_night: Odds, by_scenario: List<Odds> }
 
-// `amount` is for the scenarios that don't give their own.
-pub fn odds_across(scenarios: [Scenario], amount: Compensation) -> AllOdds {
+// `compensation` is for the scenarios that don't give their own.
+pub fn odds_across(scenarios: [Scenario], compensation: Compensation) -> AllOdds {
   claim result.by_scenario.size == scenarios.size
   claim every at, own in result.by_scenario {
-    own.are_for(scenarios[at].night, scenarios[at].compensation else amount)
+    own.are_for(scenarios[at].night, scenarios[at].compensation else compensation)
   }
 
-  claim result.whole_night.are_across(scenarios, amount)
+  claim result.whole_night.are_across(scenarios, compensation)
 
   by_scenario =
-    scenarios.map(scenario => odds_of(scenario.night, scenario.compensation else amount))
+    scenarios.map(scenario => odds_of(scenario.night, scenario.compensation else compensation))
   risks = shares(by_scenario.map(own => own.risk), scenarios)
   rooms = shares(by_scenario.map(own => own.rooms_refused), scenarios)
-  costs = shares(by_scenario.map(own => own.compensation), scenarios)
+  expected = shares(by_scenario.map(own => own.expected_compensation), scenarios)
   prove ratios(risks) == score_shares(scenarios, :anyone_refused)
   prove ratios(rooms) == score_shares(scenarios, :rooms_refused)
-  prove ratios(costs) == cost_shares(scenarios, amount)
-  whole_night = Odds { risk: sum(risks), rooms_refused: sum(rooms), compensation: sum(costs) }
+  prove ratios(expected) == expected_compensation_shares(scenarios, compensation)
+  whole_night = Odds {
+    risk: sum(risks),
+    rooms_refused: sum(rooms),
+    expected_compensation: sum(expected),
+  }
+
   AllOdds { whole_night, by_scenario }
 }
 

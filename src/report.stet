@@ -9,7 +9,7 @@ import ./forecast { Forecast, Scenario, possibilities_of }
 import ./fraction { Fraction, rounding_up }
 import ./grade_name { printed_name }
 import ./headroom { Policy, extra_bookings, is_most, is_within }
-import ./meaning { cost, overall, overall_cost }
+import ./meaning { expected_compensation, overall, overall_expected_compensation }
 import ./night { Grade, Night, grade_steps, steps_of }
 import ./numeral { equals_print_alike, is_at_least, is_exactly, is_rounded, places_in }
 import ./odds { Odds, odds_across }
@@ -53,13 +53,13 @@ pub spec fn tells_odds(
   digits: Digits,
 ) -> Bool {
   verdict = if is_within(overall(scenarios, :anyone_refused), limit) { "within" } else { "OVER" }
-  any risk: Text, rooms: Text, owed: Text {
+  any risk: Text, rooms: Text, expected: Text {
     text
         == "Chance of turning anyone away: {risk}, {verdict} the limit of {limit}\n"
-          + "Expected rooms refused: {rooms}\nExpected compensation: {owed}\n"
+          + "Expected rooms refused: {rooms}\nExpected compensation: {expected}\n"
       and shows_risk(risk, overall(scenarios, :anyone_refused), digits)
       and shows_average(rooms, overall(scenarios, :rooms_refused), 4, digits)
-      and shows_average(owed, overall_cost(scenarios, compensation), 2, digits)
+      and shows_average(expected, overall_expected_compensation(scenarios, compensation), 2, digits)
   }
 }
 
@@ -71,13 +71,15 @@ spec fn tells_scenario(
   digits: Digits,
 ) -> Bool {
   steps = steps_of(scenario.night.grades)
-  any risk: Text, rooms: Text, owed: Text {
-    text == scenario_heading(scenario) + "risk {risk}, rooms refused {rooms}, compensation {owed}\n"
+  any risk: Text, rooms: Text, expected: Text {
+    text
+        == scenario_heading(scenario)
+          + "risk {risk}, rooms refused {rooms}, compensation {expected}\n"
       and shows_risk(risk, meaning.average(steps, :anyone_refused), digits)
       and shows_average(rooms, meaning.average(steps, :rooms_refused), 4, digits)
       and shows_average(
-        owed,
-        cost(scenario.night, scenario.compensation else compensation),
+        expected,
+        expected_compensation(scenario.night, scenario.compensation else compensation),
         2,
         digits,
       )
@@ -159,16 +161,16 @@ fn odds_lines(
   limit: Chance,
   digits: Digits,
   scenarios: ProofOnly<List<Scenario>>,
-  amount: ProofOnly<Compensation>,
+  compensation: ProofOnly<Compensation>,
 ) -> Text {
-  proved require odds.are_across(scenarios, amount)
-  claim tells_odds(result, scenarios, amount, limit, digits)
+  proved require odds.are_across(scenarios, compensation)
+  claim tells_odds(result, scenarios, compensation, limit, digits)
 
   is_within_limit = limit.is_at_least(odds.risk.numerator, odds.risk.denominator)
   verdict = if is_within_limit { "within" } else { "OVER" }
   risk = percent(odds.risk, digits)
   rooms = average(odds.rooms_refused, places, digits)
-  owed = average(odds.compensation, 2, digits)
+  expected = average(odds.expected_compensation, 2, digits)
   proof equals_compare_alike(
     odds.risk.ratio(),
     overall(scenarios, :anyone_refused),
@@ -183,16 +185,16 @@ fn odds_lines(
     digits,
   )
   proof shows_equal_average(
-    owed,
-    odds.compensation.ratio(),
-    overall_cost(scenarios, amount),
+    expected,
+    odds.expected_compensation.ratio(),
+    overall_expected_compensation(scenarios, compensation),
     2,
     digits,
   )
   """
     Chance of turning anyone away: {risk}, {verdict} the limit of {limit}
     Expected rooms refused: {rooms}
-    Expected compensation: {owed}
+    Expected compensation: {expected}
 
     """
 }
@@ -201,31 +203,31 @@ fn scenario_lines(
   scenarios: [Scenario],
   odds: [Odds],
   digits: Digits,
-  amount: ProofOnly<Compensation>,
+  compensation: ProofOnly<Compensation>,
 ) -> List<Text> {
   proved require odds.size >= scenarios.size
   proved require every at, scenario in scenarios {
-    odds[at].are_for(scenario.night, scenario.compensation else amount)
+    odds[at].are_for(scenario.night, scenario.compensation else compensation)
   }
 
-  claim tells_scenarios(result, scenarios, amount, digits)
+  claim tells_scenarios(result, scenarios, compensation, digits)
 
-  List.filled_by(scenarios.size, at => scenario_line(scenarios[at], odds[at], digits, amount))
+  List.filled_by(scenarios.size, at => scenario_line(scenarios[at], odds[at], digits, compensation))
 }
 
 fn scenario_line(
   scenario: Scenario,
   odds: Odds,
   digits: Digits,
-  amount: ProofOnly<Compensation>,
+  compensation: ProofOnly<Compensation>,
 ) -> Text {
-  proved require odds.are_for(scenario.night, scenario.compensation else amount)
-  claim tells_scenario(result, scenario, amount, digits)
+  proved require odds.are_for(scenario.night, scenario.compensation else compensation)
+  claim tells_scenario(result, scenario, compensation, digits)
 
   risk = percent(odds.risk, digits)
   rooms = average(odds.rooms_refused, places, digits)
-  owed = average(odds.compensation, 2, digits)
-  scenario_heading(scenario) + "risk {risk}, rooms refused {rooms}, compensation {owed}\n"
+  expected = average(odds.expected_compensation, 2, digits)
+  scenario_heading(scenario) + "risk {risk}, rooms refused {rooms}, compensation {expected}\n"
 }
 
 // A name's control characters are replaced, as they are in the table, since they could hide a risk.

@@ -208,7 +208,7 @@ pub fn Hotel.total(self, score: fn(Int) -> Int) -> Integer {
 }
 
 // Adds up the cents that are owed, over all the ways.
-pub fn Hotel.owed(self, usual_cents: Int) -> Integer {
+pub fn Hotel.cents_owed(self, usual_cents: Int) -> Integer {
   var total = Integer.from_int(0)
   for scenario in @possibilities() {
     cents = scenario.cents else usual_cents

@@ -56,8 +56,8 @@ fn average_refused(hotel: Hotel, terms: Terms) -> Text {
   Ratio { part: hotel.total(rooms => rooms), whole: hotel.all_ways() }.average(4, terms)
 }
 
-fn owed(hotel: Hotel, cents: Int, terms: Terms) -> Text {
-  Ratio { part: hotel.owed(cents), whole: hotel.all_ways().mul_int(100) }.average(2, terms)
+fn expected_compensation(hotel: Hotel, cents: Int, terms: Terms) -> Text {
+  Ratio { part: hotel.cents_owed(cents), whole: hotel.all_ways().mul_int(100) }.average(2, terms)
 }
 
 fn scenario_line(hotel: Hotel, index: Int, terms: Terms) -> Text {
@@ -65,7 +65,7 @@ fn scenario_line(hotel: Hotel, index: Int, terms: Terms) -> Text {
   plain = hotel.given(scenario)
   "If S{index} ({short_percent(scenario.chance)}): risk {risk(plain, terms)}, "
     + "rooms refused {average_refused(plain, terms)}, "
-    + "compensation {owed(plain, scenario.cents else terms.cents, terms)}"
+    + "compensation {expected_compensation(plain, scenario.cents else terms.cents, terms)}"
 }
 
 fn risk_line(hotel: Hotel, terms: Terms) -> Text {
@@ -91,7 +91,7 @@ pub fn expected_report(hotel: Hotel, terms: Terms) -> Text {
   var lines: List<Text> = [
     risk_line(hotel, terms),
     "Expected rooms refused: {average_refused(hotel, terms)}",
-    "Expected compensation: {owed(hotel, terms.cents, terms)}",
+    "Expected compensation: {expected_compensation(hotel, terms.cents, terms)}",
     full_house_line(hotel),
     "",
   ]

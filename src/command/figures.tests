@@ -39,7 +39,7 @@ test "a risk that equals the limit is within it, and one that's just above is OV
 }
 
 test "an average that falls on a half goes up, and one that's just below goes down" with scenarios {
-  (chance, amount, rooms, owed) = each(
+  (chance, amount, rooms, expected) = each(
     ("0.005%", "100", "0.0001", "0.01"),
     ("0.0049%", "100", "0.0000", "0.00"),
     ("0.025%", "100", "0.0003", "0.03"),  // Rounding to even would take these down.
@@ -48,5 +48,5 @@ test "an average that falls on a half goes up, and one that's just below goes do
     ("100%", "92233720368547758.07", "1.0000", "92233720368547758.07"),
   )
   expect first_lines("--compensation {amount} --limit 5%", "grade a 0\nbooking 1 a {chance}")[1..]
-    == ["Expected rooms refused: {rooms}", "Expected compensation: {owed}"]
+    == ["Expected rooms refused: {rooms}", "Expected compensation: {expected}"]
 }
