@@ -11,10 +11,6 @@ import ./ratio { Ratio, adding_to_equals, ratio_of, sum_of }
 pub data Fraction { numerator: Integer, denominator: Integer }
   where numerator.sign() >= 0, denominator.sign() > 0
 
-pub spec fn Fraction.is_ratio(self, numerator: Int, denominator: Int) -> Bool {
-  @numerator.value() == numerator and @denominator.value() == denominator
-}
-
 pub spec fn Fraction.ratio(self) -> Ratio {
   Ratio { part: @numerator.value(), whole: @denominator.value() }
 }
@@ -29,7 +25,8 @@ pub fn Fraction.from_chance(chance: Chance) -> Fraction {
 
 pub fn Fraction.times(self, numerator: Int, denominator: Int = 1) -> Fraction {
   require numerator >= 0, denominator > 0
-  claim result.is_ratio(@numerator.value() * numerator, @denominator.value() * denominator)
+  claim result.ratio()
+    == Ratio { part: @ratio().part * numerator, whole: @ratio().whole * denominator }
 
   Fraction {
     numerator: @numerator.mul_int(numerator),
