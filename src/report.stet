@@ -8,13 +8,17 @@ import ./compensation { Compensation }
 import ./forecast { Forecast, Scenario, possibilities_of }
 import ./fraction { Fraction, rounding_up }
 import ./grade_name { printed_name }
-import ./headroom { Policy, extra_bookings, is_most, is_within }
-import ./meaning { expected_compensation, overall, overall_expected_compensation }
+import ./headroom { Policy, extra_bookings, is_most }
+import ./meaning { overall, overall_expected_compensation }
 import ./night { Grade, Night, grade_steps, steps_of }
-import ./numeral { equals_print_alike, is_at_least, is_exactly, is_rounded, places_in }
+import ./numeral { is_at_least }
 import ./odds { Odds, odds_across }
 import ./outcome
-import ./ratio { Ratio, equals_compare_alike, ratio_of }
+import ./ratio { equals_compare_alike, ratio_of }
+import ./report_meaning {
+  are_rows_for, is_total_row, shows_average, shows_equal_average, shows_equal_risk, shows_risk,
+  tells_odds, tells_scenario, tells_scenarios, tells_worst_case,
+}
 
 const places = 4
 
@@ -22,79 +26,6 @@ const where_total_fits =
   "The Total's extra bookings are sure to fit only if they all go in the lowest grade.\n"
 
 pub type Digits = rounded | exact
-
-// A risk is printed exactly, or else it says that it's rounded up.
-spec fn shows_risk(text: [u8], risk: Ratio, digits: Digits) -> Bool {
-  (number, note) = text.cut('%')
-  if note is some(rest) and rest == " (rounded up)" {
-    digits is :rounded
-      and is_rounded(number, 100 * risk.part, risk.whole, 4, :ceiling)
-      and not is_exactly(number, 100 * risk.part, risk.whole)
-  } else {
-    text == number + "%" and is_exactly(number, 100 * risk.part, risk.whole)
-  }
-}
-
-spec fn shows_average(text: [u8], value: Ratio, decimals: Int, digits: Digits) -> Bool {
-  match digits {
-    :rounded =>
-      is_rounded(text, value.part, value.whole, decimals, :half_up) and places_in(text) == decimals
-    :exact => is_exactly(text, value.part, value.whole)
-  }
-}
-
-// Whether `text` gives the whole night's true risk, verdict, expected rooms refused and
-// compensation.
-pub spec fn tells_odds(
-  text: [u8],
-  scenarios: [Scenario],
-  compensation: Compensation,
-  limit: Chance,
-  digits: Digits,
-) -> Bool {
-  verdict = if is_within(overall(scenarios, :anyone_refused), limit) { "within" } else { "OVER" }
-  any risk: Text, rooms: Text, expected: Text {
-    text
-        == "Chance of turning anyone away: {risk}, {verdict} the limit of {limit}\n"
-          + "Expected rooms refused: {rooms}\nExpected compensation: {expected}\n"
-      and shows_risk(risk, overall(scenarios, :anyone_refused), digits)
-      and shows_average(rooms, overall(scenarios, :rooms_refused), 4, digits)
-      and shows_average(expected, overall_expected_compensation(scenarios, compensation), 2, digits)
-  }
-}
-
-// Whether `text` gives the true figures if this scenario happens.
-spec fn tells_scenario(
-  text: [u8],
-  scenario: Scenario,
-  compensation: Compensation,
-  digits: Digits,
-) -> Bool {
-  steps = steps_of(scenario.night.grades)
-  any risk: Text, rooms: Text, expected: Text {
-    text
-        == scenario_heading(scenario)
-          + "risk {risk}, rooms refused {rooms}, compensation {expected}\n"
-      and shows_risk(risk, meaning.average(steps, :anyone_refused), digits)
-      and shows_average(rooms, meaning.average(steps, :rooms_refused), 4, digits)
-      and shows_average(
-        expected,
-        expected_compensation(scenario.night, scenario.compensation else compensation),
-        2,
-        digits,
-      )
-  }
-}
-
-spec fn tells_scenarios(
-  lines: [Text],
-  scenarios: [Scenario],
-  compensation: Compensation,
-  digits: Digits,
-) -> Bool {
-  lines.size == scenarios.size
-    and every at, line in lines { tells_scenario(line, scenarios[at], compensation, digits) }
-}
 
 pub fn report(
   forecast: Forecast,
@@ -231,7 +162,7 @@ fn scenario_line(
 }
 
 // A name's control characters are replaced, as they are in the table, since they could hide a risk.
-fn scenario_heading(scenario: Scenario) -> Text {
+pub fn scenario_heading(scenario: Scenario) -> Text {
   "If {replace_control_chars(scenario.name)} ({scenario.chance}): "
 }
 
@@ -270,58 +201,12 @@ fn percent(risk: Fraction, digits: Digits) -> Text {
   "{number}% (rounded up)"
 }
 
-// Whether `text` gives the true rooms demanded, filled and refused if no party cancels.
-spec fn tells_worst_case(text: [u8], night: Night) -> Bool {
-  demanded = outcome.demand(steps_of(night.grades))
-  refused = outcome.refused(steps_of(night.grades))
-  rooms = if demanded == 1 { "room" } else { "rooms" }
-  text == "{demanded} {rooms} demanded, {demanded - refused} filled, {refused} refused"
-}
-
 fn worst_case(night: Night) -> Text {
   claim tells_worst_case(result, night)
 
   tally = outcome.place(night.steps())
   rooms = if tally.demanded == 1 { "room" } else { "rooms" }
   "{tally.demanded} {rooms} demanded, {tally.filled} filled, {tally.refused} refused"
-}
-
-// Whether `row` has this grade's name and numbers, and the most extra bookings that it can take.
-spec fn is_row_for(row: [Text], forecast: Forecast, at: Int, policy: Policy) -> Bool {
-  require 0 <= at < forecast.night.grades.size
-
-  grade = forecast.night.grades[at]
-  row.size == 4
-    and row[0] == printed_name(grade.name)
-    and parsed_int(row[1]) == Int(grade.rooms)
-    and parsed_int(row[2]) == grade.bookings.sum(booking => booking.size)
-    and parsed_int(row[3]) is some(most)
-    and is_most(most, possibilities_of(forecast), at, policy)
-}
-
-// Whether `row` counts all the night's rooms and bookings, and has the lowest grade's extra
-// bookings. `no_spread_takes_more` shows that those are the most for the whole hotel.
-spec fn is_total_row(row: [Text], forecast: Forecast, policy: Policy) -> Bool {
-  steps = steps_of(forecast.night.grades)
-  row.size == 4
-    and row[0] == "Total"
-    and parsed_int(row[1]) == outcome.supply(steps)
-    and parsed_int(row[2]) == outcome.demand(steps)
-    and parsed_int(row[3]) is some(most)
-    and is_most(most, possibilities_of(forecast), 0, policy)
-}
-
-// Whether `rows` is a heading, each grade's row, and then the hotel's if it was asked for.
-spec fn are_rows_for(
-  rows: [List<Text>],
-  forecast: Forecast,
-  policy: Policy,
-  has_total: Bool,
-) -> Bool {
-  grades = forecast.night.grades
-  rows.size == grades.size + (if has_total { 2 } else { 1 })
-    and every at in 0..grades.size { is_row_for(rows[at + 1], forecast, at, policy) }
-    and (not has_total or is_total_row(rows[grades.size + 1], forecast, policy))
 }
 
 fn grade_rows(forecast: Forecast, policy: Policy, has_total: Bool) -> List<List<Text>> {
