@@ -177,7 +177,7 @@ together, the real risk can be higher.
 **The report,** down to its printed digits (`report`)
 - The first three lines have the whole night's figures, and each scenario has a line with its own.
 - A printed risk is never below the true one. It's either exact, or the next 0.0001% above and
-  marked "(rounded up)" (`percent`).
+  marked "(rounded up)" (`printed_risk`).
 - It says "within" if the whole night's exact risk is at most the limit, and otherwise "OVER".
 - Rooms refused and compensation are each rounded once, to the nearest, and a half goes up. With
   `--exact`, nothing is rounded.

@@ -4,9 +4,10 @@ import io
 import system
 import ./chance { Limit, NewChance }
 import ./compensation { Compensation }
+import ./figures { Digits }
 import ./headroom { Policy }
 import ./night_file
-import ./report { Digits, report }
+import ./report { report }
 
 const most_bookings_without_warning = 3000
 

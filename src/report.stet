@@ -5,27 +5,22 @@ import printf { replace_control_chars }
 import ./chance { Chance }
 import ./columns { lined_up }
 import ./compensation { Compensation }
+import ./figures { Digits, Figures, figures_of }
 import ./forecast { Forecast, Scenario, possibilities_of }
-import ./fraction { Fraction, rounding_up }
 import ./grade_name { printed_name }
 import ./headroom { Policy, extra_bookings, is_most }
 import ./meaning { overall, overall_expected_compensation }
 import ./night { Grade, Night, grade_steps, steps_of }
-import ./numeral { is_at_least }
 import ./odds { Odds, odds_across }
 import ./outcome
 import ./ratio { equals_compare_alike, ratio_of }
 import ./report_meaning {
-  are_rows_for, is_total_row, shows_average, shows_equal_average, shows_equal_risk, shows_risk,
-  tells_odds, tells_scenario, tells_scenarios, tells_worst_case,
+  are_rows_for, is_total_row, shows_equal_average, shows_equal_risk, tells_odds, tells_scenario,
+  tells_scenarios, tells_worst_case,
 }
-
-const places = 4
 
 const where_total_fits =
   "The Total's extra bookings are sure to fit only if they all go in the lowest grade.\n"
-
-pub type Digits = rounded | exact
 
 pub fn report(
   forecast: Forecast,
@@ -99,9 +94,7 @@ fn odds_lines(
 
   is_within_limit = limit.is_at_least(odds.risk.numerator, odds.risk.denominator)
   verdict = if is_within_limit { "within" } else { "OVER" }
-  risk = percent(odds.risk, digits)
-  rooms = average(odds.rooms_refused, places, digits)
-  expected = average(odds.expected_compensation, 2, digits)
+  Figures { risk, rooms_refused, expected_compensation } = figures_of(odds, digits)
   proof equals_compare_alike(
     odds.risk.ratio(),
     overall(scenarios, :anyone_refused),
@@ -109,14 +102,14 @@ fn odds_lines(
   )
   proof shows_equal_risk(risk, odds.risk.ratio(), overall(scenarios, :anyone_refused), digits)
   proof shows_equal_average(
-    rooms,
+    rooms_refused,
     odds.rooms_refused.ratio(),
     overall(scenarios, :rooms_refused),
     4,
     digits,
   )
   proof shows_equal_average(
-    expected,
+    expected_compensation,
     odds.expected_compensation.ratio(),
     overall_expected_compensation(scenarios, compensation),
     2,
@@ -124,8 +117,8 @@ fn odds_lines(
   )
   """
     Chance of turning anyone away: {risk}, {verdict} the limit of {limit}
-    Expected rooms refused: {rooms}
-    Expected compensation: {expected}
+    Expected rooms refused: {rooms_refused}
+    Expected compensation: {expected_compensation}
 
     """
 }
@@ -155,10 +148,9 @@ fn scenario_line(
   proved require odds.are_for(scenario.night, scenario.compensation else compensation)
   claim tells_scenario(result, scenario, compensation, digits)
 
-  risk = percent(odds.risk, digits)
-  rooms = average(odds.rooms_refused, places, digits)
-  expected = average(odds.expected_compensation, 2, digits)
-  scenario_heading(scenario) + "risk {risk}, rooms refused {rooms}, compensation {expected}\n"
+  Figures { risk, rooms_refused, expected_compensation } = figures_of(odds, digits)
+  scenario_heading(scenario)
+    + "risk {risk}, rooms refused {rooms_refused}, compensation {expected_compensation}\n"
 }
 
 // A name's control characters are replaced, as they are in the table, since they could hide a risk.
@@ -176,29 +168,6 @@ fn new_chances(forecast: Forecast, policy: Policy) -> Text {
   }
 
   text
-}
-
-fn average(value: Fraction, rounded_places: Size, digits: Digits) -> Text {
-  claim shows_average(result, value.ratio(), rounded_places, digits)
-
-  match digits {
-    :rounded => value.decimal(rounded_places, :half_up)
-    :exact => value.exact_decimal()
-  }
-}
-
-// A risk is rounded up, so that it never looks smaller than it is.
-fn percent(risk: Fraction, digits: Digits) -> Text {
-  claim shows_risk(result, risk.ratio(), digits)
-
-  // The desk is never told of less risk than there is.
-  claim is_at_least(result.bytes.cut('%').0, 100 * risk.numerator.value(), risk.denominator.value())
-
-  hundredths = risk.times(100)
-  if digits is :exact or hundredths.fits_in(places) { return "{hundredths.exact_decimal()}%" }
-  number = hundredths.short_decimal(places, :ceiling)
-  proof rounding_up(number, hundredths.numerator.value(), hundredths.denominator.value(), places)
-  "{number}% (rounded up)"
 }
 
 fn worst_case(night: Night) -> Text {

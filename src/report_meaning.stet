@@ -1,6 +1,7 @@
 // What a true report says. Only claims use this module.
 import ./chance { Chance }
 import ./compensation { Compensation }
+import ./figures { Digits }
 import ./forecast { Forecast, Scenario, possibilities_of }
 import ./grade_name { printed_name }
 import ./headroom { Policy, is_most, is_within }
@@ -9,7 +10,7 @@ import ./night { Night, steps_of }
 import ./numeral { equals_print_alike, is_exactly, is_rounded, places_in }
 import ./outcome
 import ./ratio { Ratio }
-import ./report { Digits, scenario_heading }
+import ./report { scenario_heading }
 
 // A risk is printed exactly, or else it says that it's rounded up.
 pub spec fn shows_risk(text: [u8], risk: Ratio, digits: Digits) -> Bool {

@@ -33,7 +33,7 @@ fn Ratio.digits(self, least_places: Int, most_places: Int) -> Text {
 
 fn Ratio.all_digits(self) -> Text { @digits(0, Int.max_value()) }
 
-fn Ratio.average(self, places: Int, terms: Terms) -> Text {
+fn Ratio.printed_average(self, places: Int, terms: Terms) -> Text {
   if terms.is_exact { return @all_digits() }
   @plus_one_over(2 * Int(10).pow(places)).digits(places, places)
 }
@@ -53,11 +53,12 @@ fn risk(hotel: Hotel, terms: Terms) -> Text {
 }
 
 fn average_refused(hotel: Hotel, terms: Terms) -> Text {
-  Ratio { part: hotel.total(rooms => rooms), whole: hotel.all_ways() }.average(4, terms)
+  Ratio { part: hotel.total(rooms => rooms), whole: hotel.all_ways() }.printed_average(4, terms)
 }
 
 fn expected_compensation(hotel: Hotel, cents: Int, terms: Terms) -> Text {
-  Ratio { part: hotel.cents_owed(cents), whole: hotel.all_ways().mul_int(100) }.average(2, terms)
+  money = Ratio { part: hotel.cents_owed(cents), whole: hotel.all_ways().mul_int(100) }
+  money.printed_average(2, terms)
 }
 
 fn scenario_line(hotel: Hotel, index: Int, terms: Terms) -> Text {
