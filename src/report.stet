@@ -1,15 +1,14 @@
 // Words the answers for the desk.
 part proofs/report
 
-import printf { replace_control_chars }
 import ./chance { Chance }
 import ./columns { lined_up }
 import ./compensation { Compensation }
 import ./figures { Digits, Figures, figures_of }
 import ./forecast { Forecast, Scenario, possibilities_of }
-import ./grade_name { printed_name }
 import ./headroom { Policy, extra_bookings, is_most }
 import ./meaning { overall, overall_expected_compensation }
+import ./names { name_cell, printed_name }
 import ./night { Grade, Night, grade_steps, steps_of }
 import ./odds { Odds, odds_across }
 import ./outcome
@@ -153,9 +152,8 @@ fn scenario_line(
     + "risk {risk}, rooms refused {rooms_refused}, compensation {expected_compensation}\n"
 }
 
-// A name's control characters are replaced, as they are in the table, since they could hide a risk.
 pub fn scenario_heading(scenario: Scenario) -> Text {
-  "If {replace_control_chars(scenario.name)} ({scenario.chance}): "
+  "If {printed_name(scenario.name)} ({scenario.chance}): "
 }
 
 fn new_chances(forecast: Forecast, policy: Policy) -> Text {
@@ -163,7 +161,7 @@ fn new_chances(forecast: Forecast, policy: Policy) -> Text {
     "Each extra booking is for one room, and shows up with a chance of {policy.new_chance}.\n"
   for scenario in forecast.scenarios {
     if scenario.new_chance is some(own) {
-      text.add("If {replace_control_chars(scenario.name)}, that chance is {own}.\n")
+      text.add("If {printed_name(scenario.name)}, that chance is {own}.\n")
     }
   }
 
@@ -184,7 +182,7 @@ fn grade_rows(forecast: Forecast, policy: Policy, has_total: Bool) -> List<List<
   extras = extra_bookings(forecast, policy)
   var rows: List<List<Text>> = [["Grade", "Rooms", "Rooms booked", "Extra bookings"]]
   for at, grade in forecast.night.grades {
-    name = printed_name(grade.name)
+    name = name_cell(grade.name)
     rows.push([name, "{grade.rooms}", "{grade.rooms_booked()}", "{extras[at]}"])
   }
 

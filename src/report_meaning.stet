@@ -3,9 +3,9 @@ import ./chance { Chance }
 import ./compensation { Compensation }
 import ./figures { Digits }
 import ./forecast { Forecast, Scenario, possibilities_of }
-import ./grade_name { printed_name }
 import ./headroom { Policy, is_most, is_within }
 import ./meaning { average, expected_compensation, overall, overall_expected_compensation }
+import ./names { name_cell }
 import ./night { Night, steps_of }
 import ./numeral { equals_print_alike, is_exactly, is_rounded, places_in }
 import ./outcome
@@ -112,7 +112,7 @@ spec fn is_row_for(row: [Text], forecast: Forecast, at: Int, policy: Policy) -> 
 
   grade = forecast.night.grades[at]
   row.size == 4
-    and row[0] == printed_name(grade.name)
+    and row[0] == name_cell(grade.name)
     and parsed_int(row[1]) == Int(grade.rooms)
     and parsed_int(row[2]) == grade.bookings.sum(booking => booking.size)
     and parsed_int(row[3]) is some(most)

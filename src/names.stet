@@ -1,14 +1,17 @@
-// How a grade's name is printed in the table, so that it can't hide or reorder its row's numbers.
+// How a grade's or a scenario's name is printed, so that it can't hide or reorder any figure.
 import printf { replace_control_chars }
 
 const left_to_right_mark = "\u{200e}"
 
-// A display turns a line around if it begins with right-to-left text, and turns around the numbers
+// Every name in the report goes through here, since a control character could hide what follows it.
+pub fn printed_name(name: Str) -> Text { replace_control_chars(name) }
+
+// A display turns a row around if it begins with right-to-left text, and turns around the numbers
 // that follow such text. The first mark prevents the one, and the second the other.
-pub fn printed_name(name: Str) -> Text {
-  safe = replace_control_chars(name)
-  if not safe.chars.any(char => is_right_to_left(char)) { return safe }
-  "{left_to_right_mark}{safe}{left_to_right_mark}"
+pub fn name_cell(name: Str) -> Text {
+  printed = printed_name(name)
+  if not printed.chars.any(char => is_right_to_left(char)) { return printed }
+  "{left_to_right_mark}{printed}{left_to_right_mark}"
 }
 
 // The direction classes R and AL in Unicode 17.0, which the `unicode` module doesn't have. They
@@ -28,11 +31,11 @@ fn is_right_to_left(char: Char) -> Bool {
     | 0x1e800..=0x1e8cf | 0x1e8d7..=0x1e943 | 0x1e94b..=0x1eeef | 0x1eef2..=0x1efff
 }
 
-expect printed_name("a\u{5d0}b") == "\u{200e}a\u{5d0}b\u{200e}"
-expect printed_name("a\u{200f}\u{61c}") == "a\u{fffd}\u{fffd}"
+expect name_cell("a\u{5d0}b") == "\u{200e}a\u{5d0}b\u{200e}"
+expect name_cell("a\u{200f}\u{61c}") == "a\u{fffd}\u{fffd}"
 
 // Arabic digits and Hebrew vowel points have no strong direction.
-expect printed_name("\u{663}\u{5b8}") == "\u{663}\u{5b8}"
+expect name_cell("\u{663}\u{5b8}") == "\u{663}\u{5b8}"
 
 // Garay and Sidetic are newer than the Unicode of the Python that test/names.py may run with.
 expect is_right_to_left(each('\u{10d4a}', '\u{10d70}', '\u{10940}'))
