@@ -1,20 +1,18 @@
 // Words the answers for the desk.
-part proofs/report
-
 import ./chance { Chance }
-import ./columns { lined_up }
 import ./compensation { Compensation }
 import ./figures { Digits, Figures, figures_of }
 import ./forecast { Forecast, Scenario, possibilities_of }
-import ./headroom { Policy, extra_bookings, is_most }
+import ./grade_table { grade_table }
+import ./headroom { Policy }
 import ./meaning { overall, overall_expected_compensation }
-import ./names { name_cell, printed_name }
-import ./night { Grade, Night, grade_steps, steps_of }
+import ./names { printed_name }
+import ./night { Night }
 import ./odds { Odds, odds_across }
 import ./outcome
 import ./ratio { equals_compare_alike, ratio_of }
 import ./report_meaning {
-  are_rows_for, is_total_row, shows_equal_average, shows_equal_risk, tells_odds, tells_scenario,
+  is_grade_table, shows_equal_average, shows_equal_risk, tells_odds, tells_scenario,
   tells_scenarios, tells_worst_case,
 }
 
@@ -28,12 +26,12 @@ pub fn report(
   digits: Digits,
   has_total: Bool,
 ) -> Text {
-  claim any odds: Text, full_house: Text, scenarios: List<Text>, rows: List<List<Text>> {
-    result == laid_out(odds, full_house, scenarios, rows, new_chances(forecast, policy), has_total)
+  claim any odds: Text, full_house: Text, scenarios: List<Text>, table: Text {
+    result == laid_out(odds, full_house, scenarios, table, new_chances(forecast, policy), has_total)
       and tells_odds(odds, possibilities_of(forecast), compensation, policy.limit, digits)
       and tells_worst_case(full_house, forecast.night)
       and tells_scenarios(scenarios, forecast.scenarios, compensation, digits)
-      and are_rows_for(rows, forecast, policy, has_total)
+      and is_grade_table(table, forecast, policy, has_total)
   }
 
   // The desk is never given a Total without being told where it fits.
@@ -51,7 +49,7 @@ pub fn report(
     ),
     worst_case(forecast.night),
     scenario_lines(forecast.scenarios, odds.by_scenario, digits, proof_only(compensation)),
-    grade_rows(forecast, policy, has_total),
+    grade_table(forecast, policy, has_total),
     new_chances(forecast, policy),
     has_total,
   )
@@ -61,21 +59,21 @@ fn laid_out(
   odds: Str,
   full_house: Str,
   scenarios: [Text],
-  rows: [List<Text>],
+  table: Str,
   footnote: Str,
   has_total: Bool,
 ) -> Text {
   claim result.starts_with(odds)
   claim result.contains(full_house)
   claim result.contains(scenarios.join(""))
-  claim result.contains(lined_up(rows))
+  claim result.contains(table)
   claim result.ends_with(where_total_fits) == has_total
 
   gap = if scenarios.is_empty() { "" } else { "\n" }
   """
     {odds}If everyone arrives: {full_house}
 
-    {scenarios.join("")}{gap}{lined_up(rows)}
+    {scenarios.join("")}{gap}{table}
     {footnote}A grade's number holds only if no other grade takes any.
     {if has_total { where_total_fits } else { "" }}
     """
@@ -174,33 +172,4 @@ fn worst_case(night: Night) -> Text {
   tally = outcome.place(night.steps())
   rooms = if tally.demanded == 1 { "room" } else { "rooms" }
   "{tally.demanded} {rooms} demanded, {tally.filled} filled, {tally.refused} refused"
-}
-
-fn grade_rows(forecast: Forecast, policy: Policy, has_total: Bool) -> List<List<Text>> {
-  claim are_rows_for(result, forecast, policy, has_total)
-
-  extras = extra_bookings(forecast, policy)
-  var rows: List<List<Text>> = [["Grade", "Rooms", "Rooms booked", "Extra bookings"]]
-  for at, grade in forecast.night.grades {
-    name = name_cell(grade.name)
-    rows.push([name, "{grade.rooms}", "{grade.rooms_booked()}", "{extras[at]}"])
-  }
-
-  if has_total {
-    rows.push(total_row(forecast, extras[0], proof_only(policy)))
-  }
-
-  rows
-}
-
-// The grades share their spare rooms, so their extra bookings can't be added up. A guest in the
-// lowest grade can use any room, which makes its number the most that the hotel can take.
-fn total_row(forecast: Forecast, lowest_extras: Int, policy: ProofOnly<Policy>) -> List<Text> {
-  proved require is_most(lowest_extras, possibilities_of(forecast), 0, policy)
-  claim is_total_row(result, forecast, policy)
-
-  rooms = forecast.night.grades.sum(grade => Int(grade.rooms))
-  booked = forecast.night.grades.sum(grade => grade.rooms_booked())
-  proof each_grade_counts_once(forecast.night.grades)
-  ["Total", "{rooms}", "{booked}", "{lowest_extras}"]
 }

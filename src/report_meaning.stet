@@ -131,7 +131,7 @@ pub spec fn is_total_row(row: [Text], forecast: Forecast, policy: Policy) -> Boo
     and is_most(most, possibilities_of(forecast), 0, policy)
 }
 
-// Whether `rows` is a heading, each grade's row, and then the hotel's if it was asked for.
+// Whether `rows` is the headings, each grade's row, and then the hotel's if it was asked for.
 pub spec fn are_rows_for(
   rows: [List<Text>],
   forecast: Forecast,
@@ -163,5 +163,17 @@ pub spec fn is_table_of(text: [u8], rows: [List<Text>]) -> Bool {
     text == lines.join("")
       and lines.size == rows.size
       and every at, line in lines { is_line_of(line, rows[at]) }
+  }
+}
+
+// Whether `text` is the night's true rows, lined up.
+pub spec fn is_grade_table(
+  text: [u8],
+  forecast: Forecast,
+  policy: Policy,
+  has_total: Bool,
+) -> Bool {
+  any rows: List<List<Text>> {
+    is_table_of(text, rows) and are_rows_for(rows, forecast, policy, has_total)
   }
 }

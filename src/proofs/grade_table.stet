@@ -1,5 +1,5 @@
 // Why the grades' numbers add up to the night's.
-part of report
+part of grade_table
 
 proof fn each_grade_counts_once(grades: [Grade]) {
   decreases grades.size
