@@ -1,5 +1,7 @@
 import unicode
 import ./chance { chance_of }
+import ./forecast { Scenario }
+import ./night { Night }
 import ./night_file
 
 fn two_parties(chance: Str) -> Night {

@@ -10,7 +10,7 @@ import ./night { Night, steps_of }
 import ./numeral { equals_print_alike, is_exactly, is_rounded, places_in }
 import ./outcome
 import ./ratio { Ratio }
-import ./report { scenario_heading }
+import ./sentences { scenario_opening }
 
 // A risk is printed exactly, or else it says that it's rounded up.
 pub spec fn shows_risk(text: [u8], risk: Ratio, digits: Digits) -> Bool {
@@ -66,11 +66,12 @@ pub spec fn tells_odds(
 }
 
 // Whether `text` gives the true rooms demanded, filled and refused if no party cancels.
-pub spec fn tells_worst_case(text: [u8], night: Night) -> Bool {
+pub spec fn tells_everyone_arrives(text: [u8], night: Night) -> Bool {
   demanded = outcome.demand(steps_of(night.grades))
   refused = outcome.refused(steps_of(night.grades))
   rooms = if demanded == 1 { "room" } else { "rooms" }
-  text == "{demanded} {rooms} demanded, {demanded - refused} filled, {refused} refused"
+  filled = demanded - refused
+  text == "If everyone arrives: {demanded} {rooms} demanded, {filled} filled, {refused} refused\n"
 }
 
 // Whether `text` gives the true figures if this scenario happens.
@@ -83,7 +84,7 @@ pub spec fn tells_scenario(
   steps = steps_of(scenario.night.grades)
   any risk: Text, rooms: Text, expected: Text {
     text
-        == scenario_heading(scenario)
+        == scenario_opening(scenario)
           + "risk {risk}, rooms refused {rooms}, compensation {expected}\n"
       and shows_risk(risk, average(steps, :anyone_refused), digits)
       and shows_average(rooms, average(steps, :rooms_refused), 4, digits)

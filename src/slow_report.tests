@@ -61,7 +61,7 @@ fn expected_compensation(hotel: Hotel, cents: Int, terms: Terms) -> Text {
   money.printed_average(2, terms)
 }
 
-fn scenario_line(hotel: Hotel, index: Int, terms: Terms) -> Text {
+fn scenario_odds_line(hotel: Hotel, index: Int, terms: Terms) -> Text {
   scenario = hotel.scenarios[index]
   plain = hotel.given(scenario)
   "If S{index} ({short_percent(scenario.chance)}): risk {risk(plain, terms)}, "
@@ -81,7 +81,7 @@ fn booked(hotel: Hotel, grade: Int) -> Int {
   hotel.parties.filter(party => party.grade == grade).sum(party => party.size)
 }
 
-fn full_house_line(hotel: Hotel) -> Text {
+fn everyone_arrives_line(hotel: Hotel) -> Text {
   demand = List.filled_by(hotel.rooms.size, grade => booked(hotel, grade))
   refused = rooms_refused(hotel.rooms, demand)
   demanded = demand.sum().with_noun("room", "rooms")
@@ -93,10 +93,10 @@ pub fn expected_report(hotel: Hotel, terms: Terms) -> Text {
     risk_line(hotel, terms),
     "Expected rooms refused: {average_refused(hotel, terms)}",
     "Expected compensation: {expected_compensation(hotel, terms.cents, terms)}",
-    full_house_line(hotel),
+    everyone_arrives_line(hotel),
     "",
   ]
-  for index in 0..hotel.scenarios.size { lines.push(scenario_line(hotel, index, terms)) }
+  for index in 0..hotel.scenarios.size { lines.push(scenario_odds_line(hotel, index, terms)) }
   if not hotel.scenarios.is_empty() { lines.push("") }
   lines.push("Grade  Rooms  Rooms booked  Extra bookings")
   var most = 0
