@@ -1,7 +1,9 @@
-// The grades and bookings as they're written, and the plain night that they make in a scenario.
-import ./chance { Chance }
+// A night as it's written, and the plain night that it makes in each scenario.
+import ./chance { Chance, NewChance }
+import ./compensation { Compensation }
+import ./forecast { Scenario }
 import ./night { Booking, Count, Grade, Night, Rooms }
-import ./night_format { BookingLine, IfPart, booking_in, bookings_in }
+import ./night_format { BookingLine, IfPart, ScenarioLine, booking_in, bookings_in }
 
 // An `if` part.
 pub data ListedIfPart { scenario_key: Text, chance: Chance }
@@ -9,7 +11,16 @@ pub data ListedIfPart { scenario_key: Text, chance: Chance }
 // A `booking` line.
 pub data ListedBooking { booking: Booking, times: Count, ifs: List<ListedIfPart> }
 
+// A `grade` line, and the `booking` lines that name it.
 pub data ListedGrade { name: Text, rooms: Rooms, bookings: List<ListedBooking> = [] }
+
+// A `scenario` line.
+pub data ListedScenario {
+  name: Text,
+  chance: Chance,
+  new_chance: NewChance? = none,
+  compensation: Compensation? = none,
+}
 
 pub spec fn ListedIfPart.if_part(self) -> IfPart {
   IfPart { scenario_key: @scenario_key, chance: @chance }
@@ -23,6 +34,25 @@ pub spec fn ListedBooking.line(self) -> BookingLine {
 
 pub spec fn ListedGrade.booking_lines(self) -> [BookingLine] {
   @bookings.map(listed => listed.line())
+}
+
+pub spec fn ListedScenario.line(self) -> ScenarioLine {
+  ScenarioLine {
+    name: @name,
+    chance: @chance,
+    new_chance: @new_chance,
+    compensation: @compensation,
+  }
+}
+
+pub fn ListedScenario.with_night(self, take night: Night) -> Scenario {
+  Scenario {
+    name: @name,
+    chance: @chance,
+    night,
+    new_chance: @new_chance,
+    compensation: @compensation,
+  }
 }
 
 // With no scenario, every booking has its first chance.

@@ -12,13 +12,13 @@ import ./compensation { Compensation }
 import ./forecast { Forecast, Scenario }
 import ./fraction { Fraction, ratios }
 import ./lines
-import ./listing { ListedBooking, ListedGrade, ListedIfPart, if_parts, night_in }
-import ./night { Booking, Count, Night, Rooms, max_count }
+import ./listing { ListedBooking, ListedGrade, ListedIfPart, ListedScenario, if_parts, night_in }
+import ./night { Booking, Count, Rooms, max_count }
 import ./night_format {
   IfPart, are_read_from, are_understood, chances_add_up, grade_line_in, grade_lines, if_at, ifs_in,
   is_read_from, is_understood, key_of, lists_grade, lists_scenario, name_no_scenario_twice,
-  scenario_line_in, scenario_line_of, scenario_lines, booking_line_in, booking_lines,
-  booking_lines_on, total_chance, words_on,
+  scenario_line_in, scenario_lines, booking_line_in, booking_lines, booking_lines_on, total_chance,
+  words_on,
 }
 import ./ratio { Ratio, equals_compare_alike, ratio_of }
 
@@ -79,8 +79,8 @@ const byte_order_mark = "\u{feff}"
 // The grades that have been read so far, in order, by their names' keys.
 type Grades = Map<Text, ListedGrade>
 
-// The same for the scenarios, whose nights are empty until every line has been read.
-type Scenarios = Map<Text, Scenario>
+// The same for the scenarios.
+type Scenarios = Map<Text, ListedScenario>
 
 pub fn parse(input: [u8]) -> Forecast {
   claim succeeds
@@ -147,13 +147,9 @@ fn forecast_of(grades: Grades, scenarios: Scenarios, read: ProofOnly<List<[u8]>>
   listed = grades.values()
   night = night_in(listed, none)
   prove are_read_from(night.grades, read, none)
-  var filled = scenarios.values()
-  for at, entry in scenarios.entry_list() {
-    filled[at].night = night_in(listed, entry.key)
-    prove are_read_from(filled[at].night.grades, read, key_of(filled[at].name))
-  }
-
-  Forecast { night, scenarios: filled }
+  var with_nights = List<Scenario>()
+  for key, scenario in scenarios { with_nights.push(scenario.with_night(night_in(listed, key))) }
+  Forecast { night, scenarios: with_nights }
 }
 
 fn lines_of(input: [u8]) -> List<[u8]> {
@@ -194,24 +190,24 @@ fn add_booking(edit grades: Grades, name: Str, take booking: ListedBooking) {
   grade.bookings.push(booking)
 }
 
-fn add_scenario(edit scenarios: Scenarios, take scenario: Scenario) {
+fn add_scenario(edit scenarios: Scenarios, take scenario: ListedScenario) {
   key = unicode.name_key(scenario.name)
   if scenarios.has(key) { fail Mistake.repeated_scenario(scenario.name) }
   scenarios[key] = scenario
 }
 
-fn scenario(words: [Str]) -> Scenario {
+fn scenario(words: [Str]) -> ListedScenario {
   claim succeeds == (scenario_line_in(words) is not none)
-  claim if succeeds { scenario_line_in(words) == scenario_line_of(result) }
+  claim if succeeds { scenario_line_in(words) == result.line() }
 
   ["scenario", name, chance, ..] = words else fail Mistake.scenario_shape
-  plain = Scenario { name, chance: read_chance(chance), night: Night { grades: [] } }
+  plain = ListedScenario { name, chance: read_chance(chance) }
   match words[3..] {
     [] => plain
-    ["new-chance", new] => Scenario { ..plain, new_chance: read_new_chance(new) }
-    ["compensation", amount] => Scenario { ..plain, compensation: read_compensation(amount) }
+    ["new-chance", new] => ListedScenario { ..plain, new_chance: read_new_chance(new) }
+    ["compensation", amount] => ListedScenario { ..plain, compensation: read_compensation(amount) }
     ["new-chance", new, "compensation", amount]
-      | ["compensation", amount, "new-chance", new] => Scenario {
+      | ["compensation", amount, "new-chance", new] => ListedScenario {
         ..plain,
         new_chance: read_new_chance(new),
         compensation: read_compensation(amount),

@@ -1,4 +1,4 @@
-import ./night { Grade }
+import ./night { Grade, Night }
 
 test "grades keep their order, and each booking goes to the grade that it names" {
   night = parse("""

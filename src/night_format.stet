@@ -9,7 +9,7 @@ import ./ratio { Ratio, ratio_of, sum_of }
 // A `grade` line. It mirrors a ListedGrade's name and rooms.
 pub spec data GradeLine { name: List<u8>, rooms: Int }
 
-// A `scenario` line. It mirrors a Scenario without its night.
+// A `scenario` line. It mirrors a ListedScenario.
 pub spec data ScenarioLine {
   name: List<u8>,
   chance: Chance,

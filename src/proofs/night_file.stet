@@ -15,7 +15,7 @@ spec fn has_key(grades: Grades, key: [u8]) -> Bool {
 }
 
 spec fn are_scenarios_after(scenarios: Scenarios, read: [[u8]]) -> Bool {
-  scenarios.values().map(scenario => scenario_line_of(scenario)) == scenario_lines(read)
+  scenarios.values().map(scenario => scenario.line()) == scenario_lines(read)
     and (every entry in scenarios.entry_list() { entry.key == key_of(entry.value.name) })
 }
 
@@ -73,7 +73,7 @@ spec fn takes_in_scenario(before: Scenarios, after: Scenarios, line: [u8]) -> Bo
   now.size == was.size + 1
     and now[..was.size] == was
     and now[was.size].key == key_of(scenario.name)
-    and scenario_line_of(now[was.size].value) == scenario
+    and now[was.size].value.line() == scenario
 }
 
 proof fn scenarios_are_listed(scenarios: Scenarios, read: [[u8]]) {
