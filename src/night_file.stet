@@ -15,10 +15,10 @@ import ./lines
 import ./listing { ListedBooking, ListedGrade, ListedIfPart, ListedScenario, if_parts, night_in }
 import ./night { Booking, Count, Rooms, max_count }
 import ./night_format {
-  IfPart, are_read_from, are_understood, chances_add_up, grade_line_in, grade_lines, if_at, ifs_in,
-  is_read_from, is_understood, key_of, lists_grade, lists_scenario, name_no_scenario_twice,
-  scenario_line_in, scenario_lines, booking_line_in, booking_lines, booking_lines_on, total_chance,
-  words_on,
+  IfPart, are_read_from, are_understood, booking_line_in, booking_lines, booking_lines_on,
+  chances_add_up, grade_line_in, grade_lines, if_at, ifs_in, is_read_from, is_understood, key_of,
+  lists_grade, lists_scenario, name_no_scenario_twice, scenario_line_in, scenario_lines,
+  total_chance, words_on,
 }
 import ./ratio { Ratio, equals_compare_alike, ratio_of }
 
@@ -76,11 +76,11 @@ pub fn Invalid.message(self) -> Text {
 
 const byte_order_mark = "\u{feff}"
 
-// The grades that have been read so far, in order, by their names' keys.
+// Each holds what has been read so far, in order, by its name's key.
 type Grades = Map<Text, ListedGrade>
-
-// The same for the scenarios.
 type Scenarios = Map<Text, ListedScenario>
+
+data Listing { grades: Grades = Map(), scenarios: Scenarios = Map() }
 
 pub fn parse(input: [u8]) -> Forecast {
   claim succeeds
@@ -103,53 +103,46 @@ pub fn parse(input: [u8]) -> Forecast {
   }
 
   all_lines = lines_of(input)
-  var grades = Grades(), scenarios = Scenarios()
+  var listing = Listing {}
   for at, line in all_lines {
-    invariant are_understood(all_lines[..at]) and is_state_after(grades, all_lines[..at])
-    invariant are_scenarios_after(scenarios, all_lines[..at])
+    invariant are_understood(all_lines[..at]) and listing.is_after(all_lines[..at])
 
-    spec before = grades
-    spec scenarios_before = scenarios
-    proof keys_are_listed(grades, all_lines[..at])
-    proof scenarios_are_listed(scenarios, all_lines[..at])
-    read_line(edit grades, edit scenarios, line) catch mistake {
-      fail Invalid.line(at + 1, mistake)
-    }
-
-    proof one_more_line(before, grades, all_lines[..at], line)
-    proof one_more_scenario(scenarios_before, scenarios, all_lines[..at], line)
+    spec before = listing
+    proof has_what_is_listed(listing, all_lines[..at])
+    listing.read_line(line) catch mistake { fail Invalid.line(at + 1, mistake) }
+    proof one_more_line(before, listing, all_lines[..at], line)
     prove all_lines[..at + 1] == all_lines[..at] + [line]
   }
 
   prove all_lines[..all_lines.size] == all_lines
-  check_total(scenarios, proof_only(all_lines))
-  if grades.is_empty() { fail Invalid.no_grades }
-  forecast_of(grades, scenarios, proof_only(all_lines))
+  listing.check_total(proof_only(all_lines))
+  if listing.grades.is_empty() { fail Invalid.no_grades }
+  listing.forecast(proof_only(all_lines))
 }
 
-fn check_total(scenarios: Scenarios, read: ProofOnly<List<[u8]>>) {
-  proved require are_scenarios_after(scenarios, read)
+fn Listing.check_total(self, read: ProofOnly<List<[u8]>>) {
+  proved require @is_after(read)
   claim succeeds == chances_add_up(read)
   claim succeeds or (fails Invalid.wrong_total(total) and total.ratio().equals(total_chance(read)))
 
-  if scenarios.is_empty() { return }
-  chances = scenarios.values().map(scenario => Fraction.from_chance(scenario.chance))
+  if @scenarios.is_empty() { return }
+  chances = @scenarios.values().map(scenario => Fraction.from_chance(scenario.chance))
   total = fraction.sum(chances)
   prove ratios(chances) == scenario_lines(read).map(scenario => ratio_of(scenario.chance))
   proof equals_compare_alike(total.ratio(), total_chance(read), Ratio { part: 1, whole: 1 })
   if total.numerator.compare(total.denominator) != 0 { fail Invalid.wrong_total(total) }
 }
 
-fn forecast_of(grades: Grades, scenarios: Scenarios, read: ProofOnly<List<[u8]>>) -> Forecast {
-  proved require is_state_after(grades, read) and are_scenarios_after(scenarios, read)
+fn Listing.forecast(self, read: ProofOnly<List<[u8]>>) -> Forecast {
+  proved require @is_after(read)
   claim is_read_from(result, read)
 
-  listed = grades.values()
-  night = night_in(listed, none)
+  grades = @grades.values()
+  night = night_in(grades, none)
   prove are_read_from(night.grades, read, none)
-  var with_nights = List<Scenario>()
-  for key, scenario in scenarios { with_nights.push(scenario.with_night(night_in(listed, key))) }
-  Forecast { night, scenarios: with_nights }
+  var scenarios = List<Scenario>()
+  for key, scenario in @scenarios { scenarios.push(scenario.with_night(night_in(grades, key))) }
+  Forecast { night, scenarios }
 }
 
 fn lines_of(input: [u8]) -> List<[u8]> {
@@ -160,40 +153,39 @@ fn lines_of(input: [u8]) -> List<[u8]> {
   lines.split(input.strip_prefix(byte_order_mark) else input)
 }
 
-fn read_line(edit grades: Grades, edit scenarios: Scenarios, line: [u8]) {
-  claim succeeds == fits(line, old grades, old scenarios)
-  claim if succeeds { takes_in(old grades, grades, line) }
-  claim if succeeds { takes_in_scenario(old scenarios, scenarios, line) }
+fn Listing.read_line(edit self, line: [u8]) {
+  claim succeeds == (old self).fits(line)
+  claim if succeeds { takes_in(old self, self, line) }
 
   (before_comment, _) = line.cut('#')
   text = before_comment.utf8() else fail Mistake.not_utf8
   words = text.words().list()
   match words {
     [] => {}
-    ["grade", name, rooms] => add_grade(edit grades, name, rooms)
+    ["grade", name, rooms] => @add_grade(name, rooms)
     ["grade", ..] => fail Mistake.grade_shape
-    ["booking", _, name, ..] => add_booking(edit grades, name, booking(words, scenarios))
+    ["booking", _, name, ..] => @add_booking(name, booking(words, @scenarios))
     ["booking", ..] => fail Mistake.booking_shape
-    ["scenario", ..] => add_scenario(edit scenarios, scenario(words))
+    ["scenario", ..] => @add_scenario(scenario(words))
     else => fail Mistake.unknown_line
   }
 }
 
-fn add_grade(edit grades: Grades, name: Str, rooms: Str) {
+fn Listing.add_grade(edit self, name: Str, rooms: Str) {
   key = unicode.name_key(name)
-  if grades.has(key) { fail Mistake.repeated_grade(name) }
-  grades[key] = ListedGrade { name, rooms: parse_rooms(rooms) else fail Mistake.bad_rooms }
+  if @grades.has(key) { fail Mistake.repeated_grade(name) }
+  @grades[key] = ListedGrade { name, rooms: parse_rooms(rooms) else fail Mistake.bad_rooms }
 }
 
-fn add_booking(edit grades: Grades, name: Str, take booking: ListedBooking) {
-  edit grade = grades.get(unicode.name_key(name)) else fail Mistake.unknown_grade(name)
+fn Listing.add_booking(edit self, name: Str, take booking: ListedBooking) {
+  edit grade = @grades.get(unicode.name_key(name)) else fail Mistake.unknown_grade(name)
   grade.bookings.push(booking)
 }
 
-fn add_scenario(edit scenarios: Scenarios, take scenario: ListedScenario) {
+fn Listing.add_scenario(edit self, take scenario: ListedScenario) {
   key = unicode.name_key(scenario.name)
-  if scenarios.has(key) { fail Mistake.repeated_scenario(scenario.name) }
-  scenarios[key] = scenario
+  if @scenarios.has(key) { fail Mistake.repeated_scenario(scenario.name) }
+  @scenarios[key] = scenario
 }
 
 fn scenario(words: [Str]) -> ListedScenario {
