@@ -51,7 +51,7 @@ pub fn extra_bookings(forecast: Forecast, policy: Policy) -> List<Int> {
   claim is_within(overall(possibilities_of(forecast), :anyone_refused), policy.limit)
     or every most in result { most == 0 }
 
-  scenarios = forecast.possibilities().filter(scenario => scenario.chance.yes > 0)
+  scenarios = scenarios_that_can_happen(forecast)
   var extras = List.filled(forecast.night.grades.size, 0)
   var cuts = scenarios.map(scenario => Cut(scenario.night))
   for at in reverse 0..extras.size {
@@ -79,6 +79,14 @@ pub fn extra_bookings(forecast: Forecast, policy: Policy) -> List<Int> {
   extras
 }
 
+// A scenario of 0% can't change a suggestion, but it could make the search far slower. The other
+// scenarios may allow a huge number of bookings, and its risk would be worked out for that many.
+fn scenarios_that_can_happen(forecast: Forecast) -> List<Scenario> {
+  claim result == without_what_ifs(possibilities_of(forecast))
+
+  forecast.possibilities().filter(scenario => scenario.chance.yes > 0)
+}
+
 spec fn are_cut_at(cuts: [Cut], scenarios: [Scenario], at: Int) -> Bool {
   cuts.size == scenarios.size
     and every index, cut in cuts { cut.grades == scenarios[index].night.grades and cut.at == at }
@@ -93,8 +101,7 @@ fn most_bookings(
 ) -> Int {
   proved require are_cut_at(cuts, scenarios, at)
 
-  // Each try costs a scenario more the larger the number is, even if its own night allows far
-  // fewer. So the desk mustn't be kept waiting for one that can't change the answer.
+  // The desk is never kept waiting for a scenario that can't happen.
   proved require every scenario in scenarios { scenario.chance.yes > 0 }
 
   claim are_cut_at(cuts, scenarios, at)
