@@ -17,8 +17,8 @@ import ./night { Booking, Count, Rooms, max_count }
 import ./night_format {
   IfPart, are_read_from, are_understood, booking_line_in, booking_lines, booking_lines_on,
   chances_add_up, grade_line_in, grade_lines, if_at, ifs_in, is_read_from, is_understood, key_of,
-  lists_grade, lists_scenario, name_no_scenario_twice, scenario_line_in, scenario_lines,
-  total_chance, words_on,
+  lists_grade, lists_scenario, name_no_scenario_twice, scenario_line_in, scenario_line_of,
+  scenario_lines, total_chance, words_on,
 }
 import ./ratio { Ratio, equals_compare_alike, ratio_of }
 
@@ -139,9 +139,17 @@ fn Listing.forecast(self, read: ProofOnly<List<[u8]>>) -> Forecast {
 
   grades = @grades.values()
   night = night_in(grades, none)
-  prove are_read_from(night.grades, read, none)
   var scenarios = List<Scenario>()
-  for key, scenario in @scenarios { scenarios.push(scenario.with_night(night_in(grades, key))) }
+  for at, entry in @scenarios.entry_list() {
+    // Each scenario so far is the one on its line, and has the night at its own chances.
+    invariant scenarios.size == at and every done, scenario in scenarios {
+      scenario_line_of(scenario) == scenario_lines(read)[done]
+        and are_read_from(scenario.night.grades, read, key_of(scenario.name))
+    }
+
+    scenarios.push(entry.value.with_night(night_in(grades, entry.key)))
+  }
+
   Forecast { night, scenarios }
 }
 

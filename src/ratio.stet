@@ -67,6 +67,8 @@ pub proof fn zero_adds_nothing(ratios: [Ratio], at: Int) {
   last = ratios.size - 1
   if at < last {
     zero_adds_nothing(ratios[..last], at)
+
+    // Both sums end with the same term.
     prove sum_of(ratios.without(at)) == sum_of(ratios[..last].without(at)).plus(ratios[last])
   }
 }
